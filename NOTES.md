@@ -1,0 +1,22 @@
+# Notes
+
+## Open questions
+- **What is a "suitable hole"?** SPEC.md doesn't say. Any one hole that holds all the pieces is. So
+  is the space where the pieces already lie, if they can be closed up behind the first one.
+  Otherwise a take that filled most of the heap could never be rejoined.
+- **Can one heap hold takes in different formats?** Here it can't: a heap has one frame size, and
+  every position counts frames, so nobody can ask for part of one.
+- **Should freed audio be erased?** Here it isn't, so that a cut takes the same time however long the
+  stretch is. An off-the-record remark stays in memory until it's recorded over, and a new block may
+  start out holding it.
+
+## Rules that must always hold
+1. The audio that I keep stays at the same offsets, with the same values, through every cut. A cut
+   never copies any.
+2. A cut gives back exactly the frames that I asked for, and I can record into them again.
+3. A call that's refused, such as a cut whose records won't fit, changes nothing.
+4. No frame belongs to two blocks, and a block that I've cut or released can't reach anyone's audio.
+5. Rejoined pieces play in the order that I gave, with every sample intact, and no other block is
+   disturbed.
+6. Pieces that are already adjacent and in order are rejoined without copying, however full the heap
+   is.
