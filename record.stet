@@ -1,0 +1,70 @@
+// How an ownership record is laid out in bytes. `records` is always the part of the region that
+// holds the records, so nothing that goes through this module can reach the audio.
+//
+//   0 offset    8 frames    16 hole    24 serial    32 widest (left, right)
+//   48 child (left, right)    56 parent    60 height (left, right)
+
+// The size of a cache line.
+pub const size = 64
+
+// A record's position among the records.
+pub type Slot = u32
+
+pub table Field | at: Int {
+  offset        | 0  // The block's first frame.
+  frames        | 8
+  hole          | 16  // The free frames just before the block.
+  serial        | 24  // Tells the block from all others that have used this slot.
+}
+
+// A record keeps the height and the widest hole of each of its subtrees, and not of itself, so that
+// a walk up or down the tree reads only the records on its path.
+pub table Side | widest_at: Int | child_at: Int | height_at: Int {
+  left         | 32             | 48            | 60
+  right        | 40             | 52            | 61
+}
+
+const parent_at = 56
+
+pub fn Side.other(self) -> Side {
+  if self is :left { :right } else { :left }
+}
+
+// What a record knows about one of its subtrees.
+pub data Subtree { top: Slot, height: u8, widest: Size }
+
+fn start(slot: Slot) -> Int { Int(slot) * size }
+
+pub inline fn get(records: [u8], slot: Slot, field: Field) -> Size {
+  Size(records.load_le64(start(slot) + field.at))
+}
+
+pub inline fn set(edit records: [u8], slot: Slot, field: Field, value: Size) {
+  records.store_le64(start(slot) + field.at, u64(value))
+}
+
+pub inline fn parent(records: [u8], slot: Slot) -> Slot {
+  records.load_le32(start(slot) + parent_at)
+}
+
+pub inline fn set_parent(edit records: [u8], slot: Slot, above: Slot) {
+  records.store_le32(start(slot) + parent_at, above)
+}
+
+pub inline fn child(records: [u8], slot: Slot, side: Side) -> Slot {
+  records.load_le32(start(slot) + side.child_at)
+}
+
+pub inline fn subtree(records: [u8], slot: Slot, side: Side) -> Subtree {
+  Subtree {
+    top: child(records, slot, side),
+    height: records[start(slot) + side.height_at],
+    widest: Size(records.load_le64(start(slot) + side.widest_at)),
+  }
+}
+
+pub inline fn set_subtree(edit records: [u8], slot: Slot, side: Side, below: Subtree) {
+  records.store_le32(start(slot) + side.child_at, below.top)
+  records[start(slot) + side.height_at] = below.height
+  records.store_le64(start(slot) + side.widest_at, u64(below.widest))
+}
