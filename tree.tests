@@ -1,0 +1,64 @@
+import random
+import ./soundness { sound_slots }
+
+fn new_records(blocks: Size) -> List<u8> {
+  var records = List.filled((blocks + 1) * record.size, u8(0xaa))
+  reset(edit records, 0)
+  records
+}
+
+// Compares the tree with a plain list of its slots, which leaves out the end.
+fn expect_same(records: [u8], order: [Slot]) {
+  expect sound_slots(records) == order
+  with_end = order + [end]
+  for i, slot in order { expect next(records, slot) == with_end[i + 1] }
+
+  holes = with_end.map(slot => record.get(records, slot, :hole))
+  expect widest_hole(records) == holes.max()
+  for frames in [1, 10, 45, 49, 50] {
+    expect first_fit(records, frames)
+      == holes.find_where(hole => hole >= frames).map(i => with_end[i])
+  }
+}
+
+// Inserts a record so that it becomes order[at].
+fn insert_at(edit records: [u8], edit order: List<Slot>, slot: Slot, at: Int, side: Side) {
+  if side is :right and at > 0 {
+    insert(edit records, slot, :right, order[at - 1])
+  } else {
+    insert(edit records, slot, :left, order.get(at) else end)
+  }
+
+  order.insert(at, slot)
+}
+
+test "the tree agrees with a list as it grows" (seed: u8) {
+  var rng = random.new(seed), records = new_records(60), order = List<Slot>()
+  for slot in 1..=60 {
+    record.set(edit records, Slot(slot), :hole, rng.below(50))
+    insert_at(edit records, edit order, Slot(slot), rng.below(slot), Side.all[rng.below(2)])
+    expect_same(records, order)
+    set_hole(edit records, order.get(rng.below(slot + 1)) else end, rng.below(50))
+    expect_same(records, order)
+  }
+}
+
+test "blocks that arrive in order make a shallow tree, where each frame can be found" {
+  var records = new_records(1023)
+
+  // Block n has frames 3n and 3n + 1.
+  for n in 1..=1023 {
+    record.set(edit records, Slot(n), :offset, 3 * n)
+    record.set(edit records, Slot(n), :frames, 2)
+    record.set(edit records, Slot(n), :hole, 1)
+    insert(edit records, Slot(n), :left, end)
+  }
+
+  expect sound_slots(records).size == 1023
+  expect record.subtree(records, end, :left).height == 10
+  for n in 1..=1023 {
+    for offset in 3 * n - 1..=3 * n + 1 { expect first_from(records, offset) == Slot(n) }
+  }
+
+  expect first_from(records, 3 * 1023 + 2) == end
+}
