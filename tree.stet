@@ -86,6 +86,35 @@ pub fn insert(edit records: [u8], slot: Slot, side: Side, neighbor: Slot) {
   retrace(edit records, parent)
 }
 
+// Unlinks a block's record. Its hole leaves the tree with it.
+pub fn remove(edit records: [u8], slot: Slot) {
+  right = record.child(records, slot, :right)
+  if record.child(records, slot, :left) == no_child or right == no_child {
+    return bypass(edit records, slot)
+  }
+
+  // The next block takes its place. Bypassing that may rotate this record, so it's read afterward.
+  heir = outermost(records, right, :left)
+  bypass(edit records, heir)
+  for side in Side.all {
+    attach(edit records, heir, side, record.subtree(records, slot, side))
+  }
+
+  replace_child(edit records, slot, summary(records, heir))
+}
+
+// Unlinks a record that has at most one child.
+fn bypass(edit records: [u8], slot: Slot) {
+  side: Side = if record.child(records, slot, :left) == no_child { :right } else { :left }
+  replace_child(edit records, slot, record.subtree(records, slot, side))
+}
+
+fn replace_child(edit records: [u8], child: Slot, replacement: Subtree) {
+  parent = record.parent(records, child)
+  attach(edit records, parent, side_of(records, child), replacement)
+  retrace(edit records, parent)
+}
+
 fn outermost(records: [u8], top: Slot, side: Side) -> Slot {
   var slot = top
   while record.child(records, slot, side) != no_child { slot = record.child(records, slot, side) }

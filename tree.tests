@@ -62,3 +62,37 @@ test "blocks that arrive in order make a shallow tree, where each frame can be f
 
   expect first_from(records, 3 * 1023 + 2) == end
 }
+
+test "the tree agrees with a list as records come and go" (seed: u8) {
+  var rng = random.new(seed), records = new_records(60), order = List<Slot>()
+  var vacant = List.filled_by(60, i => Slot(i + 1))
+
+  // The tree mostly grows, and then mostly shrinks.
+  for step in 0..200 {
+    if rng.below(200) >= step and vacant.pop() is some(slot) {
+      record.set(edit records, slot, :hole, rng.below(50))
+      insert_at(edit records, edit order, slot, rng.below(order.size + 1), Side.all[rng.below(2)])
+    } else if not order.is_empty() {
+      slot = order.remove(rng.below(order.size))
+      remove(edit records, slot)
+      vacant.push(slot)
+    }
+
+    expect_same(records, order)
+  }
+}
+
+test "removing the root again and again empties the tree" {
+  var records = new_records(100), order = List<Slot>()
+  for n in 1..=100 {
+    record.set(edit records, Slot(n), :hole, n % 50)
+    insert_at(edit records, edit order, Slot(n), order.size, :left)
+  }
+
+  while not order.is_empty() {
+    root = record.child(records, end, :left)
+    remove(edit records, root)
+    order.retain(slot => slot != root)
+    expect_same(records, order)
+  }
+}
