@@ -1,0 +1,117 @@
+// Keeps track of who owns which frames. It's given the records and never the audio, and it trusts
+// its caller to have checked each request.
+import ./record { Slot }
+import ./tree
+
+// A run of frames in a heap. It's good until the block is cut, rejoined or released, and the heap
+// refuses it from then on. Use it only with the heap that it came from.
+pub type Block {
+  // The position of its first frame in the heap.
+  pub readonly offset: Size,
+  pub readonly frames: Size,
+  slot: Slot,
+  serial: Size,
+}
+
+Block is Equal
+
+// The position just past its last frame.
+pub fn Block.end(self) -> Int { @offset + @frames }
+
+// The serial of the end, and of a vacant record. No Block has it.
+const no_serial = 0
+
+pub type Ledger {
+  pub readonly free_frames: Size,
+  pub readonly block_count: Size = 0,
+  // The vacant records form a chain through their parents, which stops at tree.end.
+  vacant: Slot = tree.end,
+  last_serial: Size = no_serial,
+}
+
+// The bytes that it takes to record this many blocks, and the end.
+pub fn records_size(max_blocks: Slot) -> Size { (Int(max_blocks) + 1) * record.size }
+
+// The records have to be zeroed.
+pub fn Ledger.new(edit records: [u8], frames: Size) -> Ledger {
+  tree.reset(edit records, frames)
+  Ledger { free_frames: frames }
+}
+
+pub fn is_live(records: [u8], block: Block) -> Bool {
+  // Another heap's block could have the same serial, so every field is compared.
+  records_size(block.slot) <= records.size and read_block(records, block.slot) == block
+}
+
+// Returns the first block that has a frame at this offset or after it.
+pub fn first_from(records: [u8], offset: Int) -> Block? {
+  slot = tree.first_from(records, offset)
+  if slot == tree.end { none } else { read_block(records, slot) }
+}
+
+pub fn largest_hole(records: [u8]) -> Size { tree.widest_hole(records) }
+
+// Makes a block at the start of the lowest hole that's large enough. There has to be such a hole,
+// and a spare record.
+pub fn Ledger.allocate(edit self, edit records: [u8], frames: Size) -> Block {
+  next = tree.first_fit(records, frames) else panic("the caller found a hole")
+  hole = record.get(records, next, :hole)
+  block = @write_block(edit records, @take_slot(records), hole_start(records, next), frames)
+  record.set(edit records, block.slot, :hole, 0)
+  tree.insert(edit records, block.slot, :left, next)
+  tree.set_hole(edit records, next, hole - frames)
+  @free_frames -= frames
+  block
+}
+
+pub fn Ledger.release(edit self, edit records: [u8], block: Block) {
+  next = tree.next(records, block.slot)
+  merged = record.get(records, next, :offset) - hole_start(records, block.slot)
+  tree.set_hole(edit records, next, merged)
+  tree.remove(edit records, block.slot)
+
+  record.set(edit records, block.slot, :serial, no_serial)
+  record.set_parent(edit records, block.slot, @vacant)
+  @vacant = block.slot
+  @block_count -= 1
+  @free_frames += block.frames
+}
+
+fn Ledger.take_slot(edit self, records: [u8]) -> Slot {
+  @block_count += 1
+
+  // With none vacant, the slots in use are the lowest ones.
+  if @vacant == tree.end { return Slot(@block_count) }
+  slot = @vacant
+  @vacant = record.parent(records, slot)
+  slot
+}
+
+// Gives the record a new serial, so that any older Block for it goes stale.
+fn Ledger.write_block(
+  edit self,
+  edit records: [u8],
+  slot: Slot,
+  offset: Size,
+  frames: Size,
+) -> Block {
+  @last_serial += 1
+  record.set(edit records, slot, :offset, offset)
+  record.set(edit records, slot, :frames, frames)
+  record.set(edit records, slot, :serial, @last_serial)
+  Block { offset, frames, slot, serial: @last_serial }
+}
+
+fn read_block(records: [u8], slot: Slot) -> Block {
+  Block {
+    offset: record.get(records, slot, :offset),
+    frames: record.get(records, slot, :frames),
+    slot,
+    serial: record.get(records, slot, :serial),
+  }
+}
+
+// Where the hole before this record begins.
+fn hole_start(records: [u8], slot: Slot) -> Size {
+  record.get(records, slot, :offset) - record.get(records, slot, :hole)
+}
