@@ -77,6 +77,39 @@ pub fn Ledger.release(edit self, edit records: [u8], block: Block) {
   @free_frames += block.frames
 }
 
+// Moves a block's edges to `from` and `to`, which are offsets in the heap. Any frames that it gains
+// have to be free.
+pub fn Ledger.resize(edit self, edit records: [u8], block: Block, from: Size, to: Size) -> Block {
+  if from != block.offset {
+    tree.set_hole(edit records, block.slot, from - hole_start(records, block.slot))
+  }
+
+  if to != block.end() {
+    next = tree.next(records, block.slot)
+    tree.set_hole(edit records, next, record.get(records, next, :offset) - to)
+  }
+
+  @free_frames += block.frames - (to - from)
+  @write_block(edit records, block.slot, from, to - from)
+}
+
+// Frees the frames between two offsets inside a block, and returns the blocks on either side. There
+// has to be a spare record.
+pub fn Ledger.divide(
+  edit self,
+  edit records: [u8],
+  block: Block,
+  from: Size,
+  to: Size,
+) -> (Block, Block) {
+  before = @write_block(edit records, block.slot, block.offset, from - block.offset)
+  after = @write_block(edit records, @take_slot(records), to, block.end() - to)
+  record.set(edit records, after.slot, :hole, to - from)
+  tree.insert(edit records, after.slot, :right, before.slot)
+  @free_frames += to - from
+  (before, after)
+}
+
 fn Ledger.take_slot(edit self, records: [u8]) -> Slot {
   @block_count += 1
 

@@ -10,10 +10,14 @@ import ./record
 
 pub type Block = ledger.Block
 
+// What's left of a block on each side of a cut. A side is none if the cut reached that edge.
+pub data Pieces { before: Block?, after: Block? }
+
 // Why a call was refused. A refused call changes nothing.
 pub table Refusal | message: Str {
   bad_size        | "a size is too small or too large"
   stale_block     | "the block has been cut, rejoined or released"
+  out_of_range    | "a position is out of range for the block"
   no_hole         | "no hole is large enough"
   records_full    | "there's no room for another block's record"
 }
@@ -83,6 +87,61 @@ pub fn AudioHeap.allocate(edit self, frames: Int) -> Block fails Refusal {
 pub fn AudioHeap.release(edit self, block: Block) fails Refusal {
   if not @is_live(block) { fail :stale_block }
   @ledger.release(edit @region[@records_start..], block)
+}
+
+// Frees a block's frames from `from` up to but not including `to`, counted from its own start, and
+// replaces it with the pieces that are left. They stay where they are. Only a cut that leaves two
+// pieces needs a spare record.
+pub fn AudioHeap.cut(edit self, block: Block, from: Int, to: Int) -> Pieces fails Refusal {
+  if not @is_live(block) { fail :stale_block }
+  if not 0 <= from <= to <= block.frames { fail :out_of_range }
+
+  keeps_start = from > 0
+  keeps_end = to < block.frames
+  if keeps_start and keeps_end and @block_count() >= @max_blocks { fail :records_full }
+
+  edit records = @region[@records_start..]
+  cut_start = block.offset + from
+  cut_end = block.offset + to
+  if keeps_start and keeps_end {
+    (before, after) = @ledger.divide(edit records, block, cut_start, cut_end)
+    Pieces { before, after }
+  } else if keeps_start {
+    Pieces { before: @ledger.resize(edit records, block, block.offset, cut_start), after: none }
+  } else if keeps_end {
+    Pieces { before: none, after: @ledger.resize(edit records, block, cut_end, block.end()) }
+  } else {
+    @ledger.release(edit records, block)
+    Pieces { before: none, after: none }
+  }
+}
+
+// Makes two blocks of one, and frees nothing. The first has `at` frames, and neither may be empty.
+pub fn AudioHeap.split(edit self, block: Block, at: Int) -> (Block, Block) fails Refusal {
+  @hollow(block, at, at)
+}
+
+// Makes a cut that has to leave something on both sides.
+pub fn AudioHeap.hollow(edit self, block: Block, from: Int, to: Int) -> (Block, Block)
+    fails Refusal {
+  if not 0 < from <= to < block.frames { fail :out_of_range }
+  Pieces { before: some(before), after: some(after) } = @cut(block, from, to) else {
+    panic("the cut is clear of both edges")
+  }
+
+  (before, after)
+}
+
+// Frees a block's first frames. At least one has to be left.
+pub fn AudioHeap.trim_start(edit self, block: Block, frames: Int) -> Block fails Refusal {
+  if not 0 <= frames < block.frames { fail :out_of_range }
+  @cut(block, 0, frames).after else panic("the last frame is kept")
+}
+
+// Frees a block's last frames. At least one has to be left.
+pub fn AudioHeap.trim_end(edit self, block: Block, frames: Int) -> Block fails Refusal {
+  if not 0 <= frames < block.frames { fail :out_of_range }
+  @cut(block, block.frames - frames, block.frames).before else panic("the first frame is kept")
 }
 
 fn AudioHeap.records(self) -> [u8] { @region[@records_start..] }
