@@ -1,0 +1,177 @@
+// Runs the heap beside a plain version, which keeps an owner and a value for every frame.
+import random
+import ./splice { AudioHeap, Block, Refusal }
+
+const frame_size = 3
+
+// A frame that's in use. Its owner is a number that no other block has had.
+data Frame { owner: Int, bytes: List<u8> }
+
+type Model { frames: List<Frame?>, max_blocks: Int, last_owner: Int = 0 }
+
+fn Model.offsets(self, owner: Int) -> List<Int> {
+  List.filled_by(@frames.size, i => i).filter(i => @frames[i]?.owner == owner)
+}
+
+fn Model.owners(self) -> List<Int> {
+  var owners = List<Int>()
+  for frame in @frames {
+    if frame is some(used) { _ = owners.push_unique(used.owner) }
+  }
+
+  owners
+}
+
+fn Model.contents(self, owner: Int) -> List<List<u8>> {
+  @offsets(owner).filter_map(i => @frames[i]?.bytes)
+}
+
+fn Model.lowest_hole(self, frames: Int) -> Int? {
+  var run = 0
+  for i, frame in @frames {
+    run = if frame is none { run + 1 } else { 0 }
+    if run == frames { return i + 1 - frames }
+  }
+
+  none
+}
+
+fn Model.put(edit self, offset: Int, contents: [List<u8>]) -> Int {
+  @last_owner += 1
+  for i, bytes in contents { @frames[offset + i] = Frame { owner: @last_owner, bytes } }
+  @last_owner
+}
+
+fn Model.clear(edit self, owner: Int) {
+  for i in @offsets(owner) { @frames[i] = none }
+}
+
+// Each of these returns the owners of the blocks that it makes.
+fn Model.allocate(edit self, contents: [List<u8>]) -> List<Int> {
+  if contents.is_empty() { fail Refusal.bad_size }
+  offset = @lowest_hole(contents.size) else fail Refusal.no_hole
+  if @owners().size == @max_blocks { fail Refusal.records_full }
+  [@put(offset, contents)]
+}
+
+fn Model.cut(edit self, owner: Int, from: Int, to: Int) -> List<Int> {
+  start = @offsets(owner).first() else fail Refusal.stale_block
+  contents = @contents(owner)
+  if from < 0 or to < from or to > contents.size { fail Refusal.out_of_range }
+  kept = [(0, from), (to, contents.size)].filter(((a, b)) => a < b)
+  if @owners().size - 1 + kept.size > @max_blocks { fail Refusal.records_full }
+  @clear(owner)
+  kept.map(((a, b)) => @put(start + a, contents[a..b]))
+}
+
+// The heap, the model, and every block that they've made, under its owner in the model.
+type Pair { heap: AudioHeap, model: Model, blocks: Map<Int, Block> = Map() }
+
+fn Pair.new(capacity: Int, max_blocks: Int) -> Pair {
+  Pair {
+    heap: AudioHeap.new(capacity, frame_size, max_blocks),
+    model: Model { frames: List.filled_by(capacity, _ => none), max_blocks },
+  }
+}
+
+fn Pair.block(self, owner: Int) -> Block { @blocks.get(owner) else panic("it was made") }
+
+// Makes a call on each, and expects the same refusal or the same number of new blocks.
+fn Pair.both(
+  edit self,
+  on_model: fn(edit Model) -> List<Int> fails Refusal,
+  on_heap: fn(edit AudioHeap) -> List<Block> fails Refusal,
+) {
+  owners = on_model(edit @model) catch expected {
+    _ = on_heap(edit @heap) catch actual {
+      expect actual == expected
+      return
+    }
+
+    panic("the heap should have refused: {expected}")
+  }
+
+  blocks = on_heap(edit @heap)
+  expect blocks.size == owners.size
+  for i, owner in owners { @blocks[owner] = blocks[i] }
+}
+
+fn Pair.expect_same(self) {
+  owners = @model.owners()
+  for owner, block in @blocks { expect @heap.is_live(block) == owners.has(owner) }
+
+  var offset = 0
+  for owner in owners {
+    block = @block(owner)
+    expect @model.offsets(owner) == List.filled_by(block.frames, i => block.offset + i)
+    expect @heap.audio(block) == @model.contents(owner).flatten()
+    expect @heap.block_from(offset) == block and @heap.block_from(block.end() - 1) == block
+    offset = block.end()
+  }
+
+  expect @heap.block_from(offset) is none and @heap.block_count() == owners.size
+  expect @heap.free_frames() == @model.frames.count(frame => frame is none)
+  largest = @heap.largest_hole()
+  expect largest == 0 or @model.lowest_hole(largest) is not none
+  expect @model.lowest_hole(largest + 1) is none
+}
+
+// Usually picks a live block, and sometimes any that there has been.
+fn Pair.pick(self, edit rng: random.Rng) -> Int? {
+  owners = if rng.below(12) == 0 { @blocks.keys() } else { @model.owners() }
+  rng.choice(owners)
+}
+
+fn Pair.allocate(edit self, edit rng: random.Rng) {
+  frames = rng.below(@heap.capacity / 3 + 2)
+  contents = List.filled_by(frames, _ => List.filled_by(frame_size, _ => u8(rng.below(256))))
+  @both(
+    (edit model) => model.allocate(contents),
+    (edit heap) => {
+      block = heap.allocate(frames)
+      heap.audio(block).copy_from(contents.flatten())
+      [block]
+    },
+  )
+}
+
+fn Pair.release(edit self, edit rng: random.Rng) {
+  owner = @pick(edit rng) else return
+  block = @block(owner)
+  @both(
+    (edit model) => model.cut(owner, 0, block.frames),
+    (edit heap) => {
+      heap.release(block)
+      []
+    },
+  )
+}
+
+fn Pair.cut(edit self, edit rng: random.Rng) {
+  owner = @pick(edit rng) else return
+  block = @block(owner)
+  from = rng.below(block.frames + 2) - 1
+  to = from + rng.below(block.frames / 2 + 3) - 1
+  @both(
+    (edit model) => model.cut(owner, from, to),
+    (edit heap) => {
+      pieces = heap.cut(block, from, to)
+      [pieces.before, pieces.after].filter_map(piece => piece)
+    },
+  )
+}
+
+test "the heap agrees with an owner for every frame" (seed: u32) {
+  set_time_limit(120s)
+  var rng = random.new(seed)
+  var pair = Pair.new(1 + rng.below(80), 1 + rng.below(24))
+  for _ in 0..120 {
+    match rng.below(7) {
+      0..=1 => pair.allocate(edit rng)
+      2 => pair.release(edit rng)
+      else => pair.cut(edit rng)
+    }
+
+    pair.expect_same()
+  }
+}
