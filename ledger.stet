@@ -51,15 +51,74 @@ pub fn first_from(records: [u8], offset: Int) -> Block? {
 
 pub fn largest_hole(records: [u8]) -> Size { tree.widest_hole(records) }
 
+// Returns the offset of the lowest hole of at least this many frames.
+pub fn lowest_hole(records: [u8], frames: Size) -> Size? {
+  hole_start(records, try tree.first_fit(records, frames))
+}
+
+// Whether a block is listed twice. It leaves the records as they were.
+pub fn has_repeat(edit records: [u8], blocks: [Block]) -> Bool {
+  var found = false
+  for block in blocks {
+    if record.replace_mark(edit records, block.slot, true) { found = true }
+  }
+
+  for block in blocks { _ = record.replace_mark(edit records, block.slot, false) }
+  found
+}
+
+// Counts the frames from the first piece to the first block that's in the way. The pieces that
+// follow it in order aren't in the way, since each can slide down before its frames are needed.
+pub fn room_in_place(records: [u8], pieces: [Block]) -> Size {
+  require pieces.size > 0
+
+  var next = tree.next(records, pieces[0].slot)
+  for piece in pieces[1..] {
+    if piece.slot != next { break }
+    next = tree.next(records, next)
+  }
+
+  record.get(records, next, :offset) - pieces[0].offset
+}
+
 // Makes a block at the start of the lowest hole that's large enough. There has to be such a hole,
 // and a spare record.
 pub fn Ledger.allocate(edit self, edit records: [u8], frames: Size) -> Block {
   next = tree.first_fit(records, frames) else panic("the caller found a hole")
-  hole = record.get(records, next, :hole)
-  block = @write_block(edit records, @take_slot(records), hole_start(records, next), frames)
-  record.set(edit records, block.slot, :hole, 0)
+  @insert_before(edit records, next, hole_start(records, next), frames)
+}
+
+// Replaces the pieces with one block, whose frames have to be free once they're gone.
+pub fn Ledger.join(
+  edit self,
+  edit records: [u8],
+  pieces: [Block],
+  offset: Size,
+  frames: Size,
+) -> Block {
+  require pieces.size > 0
+
+  for piece in pieces[1..] { @release(edit records, piece) }
+  if offset == pieces[0].offset {
+    return @resize(edit records, pieces[0], offset, offset + frames)
+  }
+
+  @release(edit records, pieces[0])
+  @insert_before(edit records, tree.first_from(records, offset), offset, frames)
+}
+
+// Makes a block inside the hole that comes before `next`.
+fn Ledger.insert_before(
+  edit self,
+  edit records: [u8],
+  next: Slot,
+  offset: Size,
+  frames: Size,
+) -> Block {
+  block = @write_block(edit records, @take_slot(records), offset, frames)
+  record.set(edit records, block.slot, :hole, offset - hole_start(records, next))
   tree.insert(edit records, block.slot, :left, next)
-  tree.set_hole(edit records, next, hole - frames)
+  tree.set_hole(edit records, next, record.get(records, next, :offset) - block.end())
   @free_frames -= frames
   block
 }

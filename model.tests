@@ -64,6 +64,23 @@ fn Model.cut(edit self, owner: Int, from: Int, to: Int) -> List<Int> {
   kept.map(((a, b)) => @put(start + a, contents[a..b]))
 }
 
+fn Model.consolidate(edit self, pieces: [Int]) -> List<Int> {
+  if pieces.is_empty() { fail Refusal.bad_size }
+  if pieces.any(piece => @offsets(piece).is_empty()) { fail Refusal.stale_block }
+  if Set.of(pieces).size < pieces.size { fail Refusal.repeated_block }
+
+  // It can stay if the blocks that it would cover are the first few pieces, in order.
+  contents = pieces.flat_map(piece => @contents(piece))
+  start = @offsets(pieces[0])[0]
+  end = start + contents.size
+  covered = @owners().filter(owner => @offsets(owner).any(i => start <= i < end))
+  can_stay = end <= @frames.size and pieces.starts_with(covered)
+  offset = if can_stay { start } else { @lowest_hole(contents.size) else fail Refusal.no_hole }
+
+  for piece in pieces { @clear(piece) }
+  [@put(offset, contents)]
+}
+
 // The heap, the model, and every block that they've made, under its owner in the model.
 type Pair { heap: AudioHeap, model: Model, blocks: Map<Int, Block> = Map() }
 
@@ -161,14 +178,28 @@ fn Pair.cut(edit self, edit rng: random.Rng) {
   )
 }
 
+// Joins a run of neighbors, and then a few pieces from anywhere.
+fn Pair.consolidate(edit self, edit rng: random.Rng) {
+  live = @model.owners()
+  var owners = copy live[rng.below(live.size + 1)..].first_items(rng.below(5))
+  for _ in 0..rng.below(3) {
+    if @pick(edit rng) is some(owner) { owners.push(owner) }
+  }
+
+  if rng.below(4) == 0 { rng.shuffle(edit owners) }
+  pieces = owners.map(owner => @block(owner))
+  @both((edit model) => model.consolidate(owners), (edit heap) => [heap.consolidate(pieces)])
+}
+
 test "the heap agrees with an owner for every frame" (seed: u32) {
   set_time_limit(120s)
   var rng = random.new(seed)
   var pair = Pair.new(1 + rng.below(80), 1 + rng.below(24))
   for _ in 0..120 {
-    match rng.below(7) {
+    match rng.below(9) {
       0..=1 => pair.allocate(edit rng)
       2 => pair.release(edit rng)
+      3..=4 => pair.consolidate(edit rng)
       else => pair.cut(edit rng)
     }
 

@@ -2,7 +2,7 @@
 // holds the records, so nothing that goes through this module can reach the audio.
 //
 //   0 offset    8 frames    16 hole    24 serial    32 widest (left, right)
-//   48 child (left, right)    56 parent    60 height (left, right)
+//   48 child (left, right)    56 parent    60 height (left, right)    62 mark
 
 // The size of a cache line.
 pub const size = 64
@@ -25,6 +25,7 @@ pub table Side | widest_at: Int | child_at: Int | height_at: Int {
 }
 
 const parent_at = 56
+const mark_at = 62
 
 pub fn Side.other(self) -> Side {
   if self is :left { :right } else { :left }
@@ -49,6 +50,11 @@ pub inline fn parent(records: [u8], slot: Slot) -> Slot {
 
 pub inline fn set_parent(edit records: [u8], slot: Slot, above: Slot) {
   records.store_le32(start(slot) + parent_at, above)
+}
+
+// Sets or clears a scratch flag, and returns what it was. It's clear between calls of the heap.
+pub inline fn replace_mark(edit records: [u8], slot: Slot, is_marked: Bool) -> Bool {
+  replace(edit records[start(slot) + mark_at], u8(is_marked)) != 0
 }
 
 pub inline fn child(records: [u8], slot: Slot, side: Side) -> Slot {

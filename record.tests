@@ -9,9 +9,11 @@ test "each part of a record keeps its own value" (
   set_parent(edit records, 1, above)
   set_subtree(edit records, 1, :left, left)
   set_subtree(edit records, 1, :right, right)
+  expect not replace_mark(edit records, 1, true)
 
   expect Field.all.all(field => get(records, 1, field) == values[Int(field)])
   expect parent(records, 1) == above
   expect subtree(records, 1, :left) == left and subtree(records, 1, :right) == right
+  expect replace_mark(edit records, 1, false)
   expect records[..size].all(byte => byte == 0) and records[2 * size..].all(byte => byte == 0)
 }

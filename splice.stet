@@ -18,6 +18,7 @@ pub table Refusal | message: Str {
   bad_size        | "a size is too small or too large"
   stale_block     | "the block has been cut, rejoined or released"
   out_of_range    | "a position is out of range for the block"
+  repeated_block  | "a piece is listed twice"
   no_hole         | "no hole is large enough"
   records_full    | "there's no room for another block's record"
 }
@@ -142,6 +143,41 @@ pub fn AudioHeap.trim_start(edit self, block: Block, frames: Int) -> Block fails
 pub fn AudioHeap.trim_end(edit self, block: Block, frames: Int) -> Block fails Refusal {
   if not 0 <= frames < block.frames { fail :out_of_range }
   @cut(block, block.frames - frames, block.frames).before else panic("the first frame is kept")
+}
+
+// Replaces the pieces with one block that has their audio, in the order given. It never needs a
+// spare record.
+//
+// The block starts where the first piece does if there's room: that piece stays, those that follow
+// it in order slide down over the holes between them, and any others are copied in behind. So
+// pieces that are adjacent and in order aren't copied at all. Otherwise they're all copied to the
+// lowest hole that holds them.
+pub fn AudioHeap.consolidate(edit self, pieces: [Block]) -> Block fails Refusal {
+  if pieces.is_empty() { fail :bad_size }
+  if not pieces.all(piece => @is_live(piece)) { fail :stale_block }
+  if ledger.has_repeat(edit @region[@records_start..], pieces) { fail :repeated_block }
+
+  frames = pieces.sum(piece => piece.frames)
+  offset = if ledger.room_in_place(@records(), pieces) >= frames {
+    pieces[0].offset
+  } else {
+    ledger.lowest_hole(@records(), frames) else fail :no_hole
+  }
+
+  gather(edit @region[..@records_start], @frame_size, pieces, offset)
+  @ledger.join(edit @region[@records_start..], pieces, offset, frames)
+}
+
+// Lays the pieces' audio end to end from this offset. It's the only code that writes any audio.
+fn gather(edit audio: [u8], frame_size: Size, pieces: [Block], offset: Size) {
+  var to = offset
+  for piece in pieces {
+    if piece.offset != to {
+      audio.copy_items(piece.offset * frame_size, to * frame_size, piece.frames * frame_size)
+    }
+
+    to += piece.frames
+  }
 }
 
 fn AudioHeap.records(self) -> [u8] { @region[@records_start..] }

@@ -158,3 +158,56 @@ test "a block can't be cut twice" {
   _ = heap.trim_end(block, each(0, 1))
   expect heap.cut(block, 0, 1) fails :stale_block
 }
+
+test "adjacent pieces are rejoined where they are, with no frame or record to spare" {
+  var heap = numbered_heap(6, 3)
+  (first, rest) = heap.split(heap.allocate(6), 1)
+  (second, third) = heap.split(rest, 2)
+  joined = heap.consolidate([first, second, third])
+  expect heap.layout() == [(0, 6)] and heap.audio(joined) == List.filled_by(12, i => u8(i))
+  expect not [first, second, third].any(piece => heap.is_live(piece))
+}
+
+test "pieces in order close up over a hole that's smaller than they are" {
+  var heap = numbered_heap(6, 2)
+  (before, after) = heap.hollow(heap.allocate(6), 1, 2)
+  joined = heap.consolidate([before, after])
+  expect heap.audio(joined) == [0, 1, 4, 5, 6, 7, 8, 9, 10, 11]
+  expect heap.layout() == [(0, 5)] and heap.largest_hole() == 1
+}
+
+test "a piece from elsewhere is copied in behind the first, if it fits" {
+  var heap = numbered_heap(5, 2)
+  (tag, body) = heap.split(heap.allocate(4), 1)
+  joined = heap.consolidate([body, tag])
+  expect heap.layout() == [(1, 4)] and heap.audio(joined) == [2, 3, 4, 5, 6, 7, 0, 1]
+}
+
+test "pieces with another block between them move to a hole" {
+  var heap = numbered_heap(7, 3)
+  (before, after) = heap.hollow(heap.allocate(4), 1, 2)
+  other = heap.allocate(1)
+  joined = heap.consolidate([before, after])
+  expect heap.layout() == [(1, 1), (4, 3)]
+  expect heap.audio(joined) == [0, 1, 4, 5, 6, 7] and heap.audio(other) == [2, 3]
+}
+
+test "adjacent pieces in the wrong order are swapped, and not just merged" {
+  var heap = numbered_heap(4, 2)
+  (first, second) = heap.split(heap.allocate(2), 1)
+  joined = heap.consolidate([second, first])
+  expect heap.audio(joined) == [2, 3, 0, 1]
+}
+
+test "a consolidation that's refused changes nothing" {
+  var heap = numbered_heap(6, 3)
+  whole = heap.allocate(4)
+  (first, rest) = heap.split(whole, 2)
+  (_, third) = heap.split(rest, 1)
+  before = heap.snapshot()
+  expect heap.consolidate([]) fails :bad_size
+  expect heap.consolidate([first, whole]) fails :stale_block
+  expect heap.consolidate([first, third, first]) fails :repeated_block
+  expect heap.consolidate([first, third]) fails :no_hole
+  expect heap.snapshot() == before
+}
