@@ -41,6 +41,7 @@ pub unique type AudioHeap {
   records_start: Size,
   ledger: Ledger,
 }
+  claim @capacity * @frame_size <= @records_start <= @region.size
 
 // Makes a heap that holds `capacity` frames, in up to `max_blocks` blocks. Each piece that survives
 // a cut is a block, and each block's record takes 64 bytes.
@@ -78,6 +79,10 @@ pub fn AudioHeap.audio(self, block: Block) -> edit [u8] fails Refusal {
 // Makes a block at the start of the lowest hole that's large enough. Its frames aren't cleared, so
 // they may still hold audio that was freed.
 pub fn AudioHeap.allocate(edit self, frames: Int) -> Block fails Refusal {
+  claim never allocates
+  claim @has_same_audio(old self)
+  claim if succeeds { result.frames == frames } else { identical(self, old self) }
+
   if frames < 1 { fail :bad_size }
   if frames > @largest_hole() { fail :no_hole }
   if @block_count() >= @max_blocks { fail :records_full }
@@ -86,6 +91,12 @@ pub fn AudioHeap.allocate(edit self, frames: Int) -> Block fails Refusal {
 
 // Frees a whole block.
 pub fn AudioHeap.release(edit self, block: Block) fails Refusal {
+  claim never allocates
+  claim @has_same_audio(old self)
+  claim fails == not (old self).is_live(block)
+  claim if fails { identical(self, old self) }
+  claim if succeeds { @free_frames() == (old self).free_frames() + block.frames }
+
   if not @is_live(block) { fail :stale_block }
   @ledger.release(edit @region[@records_start..], block)
 }
@@ -94,6 +105,16 @@ pub fn AudioHeap.release(edit self, block: Block) fails Refusal {
 // replaces it with the pieces that are left. They stay where they are. Only a cut that leaves two
 // pieces needs a spare record.
 pub fn AudioHeap.cut(edit self, block: Block, from: Int, to: Int) -> Pieces fails Refusal {
+  claim never allocates
+  claim @has_same_audio(old self)
+  claim succeeds == (old self).can_cut(block, from, to)
+  claim if fails { identical(self, old self) }
+  claim if succeeds {
+    spans(result.before, block.offset, block.offset + from)
+      and spans(result.after, block.offset + to, block.end())
+      and @free_frames() == (old self).free_frames() + to - from
+  }
+
   if not @is_live(block) { fail :stale_block }
   if not 0 <= from <= to <= block.frames { fail :out_of_range }
 
@@ -119,12 +140,32 @@ pub fn AudioHeap.cut(edit self, block: Block, from: Int, to: Int) -> Pieces fail
 
 // Makes two blocks of one, and frees nothing. The first has `at` frames, and neither may be empty.
 pub fn AudioHeap.split(edit self, block: Block, at: Int) -> (Block, Block) fails Refusal {
+  claim never allocates
+  claim @has_same_audio(old self)
+  claim succeeds == (0 < at < block.frames and (old self).can_cut(block, at, at))
+  claim if fails { identical(self, old self) }
+  claim if succeeds {
+    spans(result.0, block.offset, block.offset + at)
+      and spans(result.1, block.offset + at, block.end())
+      and @free_frames() == (old self).free_frames()
+  }
+
   @hollow(block, at, at)
 }
 
 // Makes a cut that has to leave something on both sides.
 pub fn AudioHeap.hollow(edit self, block: Block, from: Int, to: Int) -> (Block, Block)
     fails Refusal {
+  claim never allocates
+  claim @has_same_audio(old self)
+  claim succeeds == (0 < from and to < block.frames and (old self).can_cut(block, from, to))
+  claim if fails { identical(self, old self) }
+  claim if succeeds {
+    spans(result.0, block.offset, block.offset + from)
+      and spans(result.1, block.offset + to, block.end())
+      and @free_frames() == (old self).free_frames() + to - from
+  }
+
   if not 0 < from <= to < block.frames { fail :out_of_range }
   Pieces { before: some(before), after: some(after) } = @cut(block, from, to) else {
     panic("the cut is clear of both edges")
@@ -135,12 +176,30 @@ pub fn AudioHeap.hollow(edit self, block: Block, from: Int, to: Int) -> (Block, 
 
 // Frees a block's first frames. At least one has to be left.
 pub fn AudioHeap.trim_start(edit self, block: Block, frames: Int) -> Block fails Refusal {
+  claim never allocates
+  claim @has_same_audio(old self)
+  claim succeeds == ((old self).is_live(block) and 0 <= frames < block.frames)
+  claim if fails { identical(self, old self) }
+  claim if succeeds {
+    spans(result, block.offset + frames, block.end())
+      and @free_frames() == (old self).free_frames() + frames
+  }
+
   if not 0 <= frames < block.frames { fail :out_of_range }
   @cut(block, 0, frames).after else panic("the last frame is kept")
 }
 
 // Frees a block's last frames. At least one has to be left.
 pub fn AudioHeap.trim_end(edit self, block: Block, frames: Int) -> Block fails Refusal {
+  claim never allocates
+  claim @has_same_audio(old self)
+  claim succeeds == ((old self).is_live(block) and 0 <= frames < block.frames)
+  claim if fails { identical(self, old self) }
+  claim if succeeds {
+    spans(result, block.offset, block.end() - frames)
+      and @free_frames() == (old self).free_frames() + frames
+  }
+
   if not 0 <= frames < block.frames { fail :out_of_range }
   @cut(block, block.frames - frames, block.frames).before else panic("the first frame is kept")
 }
@@ -181,3 +240,27 @@ fn gather(edit audio: [u8], frame_size: Size, pieces: [Block], offset: Size) {
 }
 
 fn AudioHeap.records(self) -> [u8] { @region[@records_start..] }
+
+// The claims above are written in terms of these definitions.
+
+// Every byte of every frame is the same, whether or not it's in a block.
+spec fn AudioHeap.has_same_audio(self, other: AudioHeap) -> Bool {
+  @frame_size == other.frame_size
+    and @records_start == other.records_start
+    and @region[..@records_start] == other.region[..other.records_start]
+}
+
+spec fn AudioHeap.can_cut(self, block: Block, from: Int, to: Int) -> Bool {
+  @is_live(block)
+    and 0 <= from <= to <= block.frames
+    and (from == 0 or to == block.frames or @block_count() < @max_blocks)
+}
+
+// Whether a piece is exactly the frames between two offsets, or is missing because there are none.
+spec fn spans(piece: Block?, from: Int, to: Int) -> Bool {
+  if piece is some(block) {
+    block.offset == from and block.end() == to and from < to
+  } else {
+    from == to
+  }
+}
