@@ -212,10 +212,24 @@ pub fn AudioHeap.trim_end(edit self, block: Block, frames: Int) -> Block fails R
 // pieces that are adjacent and in order aren't copied at all. Otherwise they're all copied to the
 // lowest hole that holds them.
 pub fn AudioHeap.consolidate(edit self, pieces: [Block]) -> Block fails Refusal {
+  claim never allocates
+  claim if fails { @has_same_audio(old self) }
+  claim if succeeds { result.frames == pieces.sum(piece => piece.frames) }
+  claim if (old self).can_merge(pieces) {
+    succeeds and result.offset == pieces[0].offset and @has_same_audio(old self)
+  }
+
+  claim if (old self).can_merge(pieces) { gather never called }
+
   if pieces.is_empty() { fail :bad_size }
   if not pieces.all(piece => @is_live(piece)) { fail :stale_block }
-  if ledger.has_repeat(edit @region[@records_start..], pieces) { fail :repeated_block }
 
+  if are_adjacent(pieces) {
+    frames = pieces.sum(piece => piece.frames)
+    return @ledger.join(edit @region[@records_start..], pieces, pieces[0].offset, frames)
+  }
+
+  if ledger.has_repeat(edit @region[@records_start..], pieces) { fail :repeated_block }
   frames = pieces.sum(piece => piece.frames)
   offset = if ledger.room_in_place(@records(), pieces) >= frames {
     pieces[0].offset
@@ -225,6 +239,14 @@ pub fn AudioHeap.consolidate(edit self, pieces: [Block]) -> Block fails Refusal 
 
   gather(edit @region[..@records_start], @frame_size, pieces, offset)
   @ledger.join(edit @region[@records_start..], pieces, offset, frames)
+}
+
+fn are_adjacent(pieces: [Block]) -> Bool {
+  for i in 1..pieces.size {
+    if pieces[i].offset != pieces[i - 1].end() { return false }
+  }
+
+  true
 }
 
 // Lays the pieces' audio end to end from this offset. It's the only code that writes any audio.
@@ -254,6 +276,13 @@ spec fn AudioHeap.can_cut(self, block: Block, from: Int, to: Int) -> Bool {
   @is_live(block)
     and 0 <= from <= to <= block.frames
     and (from == 0 or to == block.frames or @block_count() < @max_blocks)
+}
+
+// The pieces are live, and each starts where the one before it ends.
+spec fn AudioHeap.can_merge(self, pieces: [Block]) -> Bool {
+  pieces.size > 0 and (every piece in pieces { @is_live(piece) }) and every i in 1..pieces.size {
+    pieces[i].offset == pieces[i - 1].offset + pieces[i - 1].frames
+  }
 }
 
 // Whether a piece is exactly the frames between two offsets, or is missing because there are none.
