@@ -20,3 +20,14 @@
    disturbed.
 6. Pieces that are already adjacent and in order are rejoined without copying, however full the heap
    is.
+
+## Other rules
+- A cut of no frames is allowed. Inside a block it's a split, and needs a spare record. At an edge it
+  returns the whole block as one piece. Either way the old block is used up, as it is when one piece
+  is consolidated alone.
+- No block is empty, and consolidating no pieces is refused with `:bad_size`. Listing a piece twice
+  is refused with `:repeated_block`.
+- Any live blocks can be consolidated, even if they come from different takes.
+- An allocation that has neither a hole nor a record is refused with `:no_hole`.
+- A heap has fewer than 2^32 blocks, and its region has at most 2^48 bytes. Its sizes are fixed when
+  it's made.
