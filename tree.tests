@@ -1,3 +1,6 @@
+// Every test here takes a generated parameter. A plain test would be rerun with its records
+// damaged, as if they were outside input, but they're private to the heap and no caller can supply
+// them.
 import random
 import ./soundness { sound_slots }
 
@@ -43,12 +46,13 @@ test "the tree agrees with a list as it grows" (seed: u8) {
   }
 }
 
-test "blocks that arrive in order make a shallow tree, where each frame can be found" {
+test "blocks that arrive in order make a shallow tree, where each frame can be found" (shift: u32) {
   var records = new_records(1023)
+  base = each(0, Int(shift))
 
-  // Block n has frames 3n and 3n + 1.
+  // Counting from the base, block n has frames 3n and 3n + 1.
   for n in 1..=1023 {
-    record.set(edit records, Slot(n), :offset, 3 * n)
+    record.set(edit records, Slot(n), :offset, base + 3 * n)
     record.set(edit records, Slot(n), :frames, 2)
     record.set(edit records, Slot(n), :hole, 1)
     insert(edit records, Slot(n), :left, end)
@@ -57,10 +61,10 @@ test "blocks that arrive in order make a shallow tree, where each frame can be f
   expect sound_slots(records).size == 1023
   expect record.subtree(records, end, :left).height == 10
   for n in 1..=1023 {
-    for offset in 3 * n - 1..=3 * n + 1 { expect first_from(records, offset) == Slot(n) }
+    for offset in 3 * n - 1..=3 * n + 1 { expect first_from(records, base + offset) == Slot(n) }
   }
 
-  expect first_from(records, 3 * 1023 + 2) == end
+  expect first_from(records, base + 3 * 1023 + 2) == end
 }
 
 test "the tree agrees with a list as records come and go" (seed: u8) {
@@ -82,10 +86,11 @@ test "the tree agrees with a list as records come and go" (seed: u8) {
   }
 }
 
-test "removing the root again and again empties the tree" {
+test "removing the root again and again empties the tree" (shift: u8) {
+  base = each(0, Int(shift))
   var records = new_records(100), order = List<Slot>()
   for n in 1..=100 {
-    record.set(edit records, Slot(n), :hole, n % 50)
+    record.set(edit records, Slot(n), :hole, (base + n) % 50)
     insert_at(edit records, edit order, Slot(n), order.size, :left)
   }
 
