@@ -16,6 +16,7 @@
 2. A cut gives back exactly the frames that I asked for, and I can record into them again.
 3. A call that's refused, such as a cut whose records won't fit, changes nothing.
 4. No frame belongs to two blocks, and a block that I've cut or released can't reach anyone's audio.
+   Nor can a block reach any audio in another heap.
 5. Rejoined pieces play in the order that I gave, with every sample intact, and no other block is
    disturbed.
 6. Pieces that are already adjacent and in order are rejoined without copying, however full the heap

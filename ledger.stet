@@ -4,13 +4,14 @@ import ./record { Slot }
 import ./tree
 
 // A run of frames in a heap. It's good until the block is cut, rejoined or released, and the heap
-// refuses it from then on. Use it only with the heap that it came from.
+// refuses it from then on. Other heaps always refuse it.
 pub type Block {
   // The position of its first frame in the heap.
   pub readonly offset: Size,
   pub readonly frames: Size,
   slot: Slot,
   serial: Size,
+  heap_id: Int,
 }
 
 Block is Equal
@@ -22,6 +23,8 @@ pub fn Block.end(self) -> Int { @offset + @frames }
 const no_serial = 0
 
 pub type Ledger {
+  // Two heaps can have just the same records, and then only this tells their blocks apart.
+  heap_id: Int,
   pub readonly free_frames: Size,
   pub readonly block_count: Size = 0,
   // The vacant records form a chain through their parents, which stops at tree.end.
@@ -33,20 +36,19 @@ pub type Ledger {
 pub fn records_size(max_blocks: Slot) -> Size { (Int(max_blocks) + 1) * record.size }
 
 // The records have to be zeroed.
-pub fn Ledger.new(edit records: [u8], frames: Size) -> Ledger {
+pub fn Ledger.new(edit records: [u8], frames: Size, heap_id: Int) -> Ledger {
   tree.reset(edit records, frames)
-  Ledger { free_frames: frames }
+  Ledger { heap_id, free_frames: frames }
 }
 
-pub fn is_live(records: [u8], block: Block) -> Bool {
-  // Another heap's block could have the same serial, so every field is compared.
-  records_size(block.slot) <= records.size and read_block(records, block.slot) == block
+pub fn Ledger.is_live(self, records: [u8], block: Block) -> Bool {
+  records_size(block.slot) <= records.size and @read_block(records, block.slot) == block
 }
 
 // Returns the first block that has a frame at this offset or after it.
-pub fn first_from(records: [u8], offset: Int) -> Block? {
+pub fn Ledger.first_from(self, records: [u8], offset: Int) -> Block? {
   slot = tree.first_from(records, offset)
-  if slot == tree.end { none } else { read_block(records, slot) }
+  if slot == tree.end { none } else { @read_block(records, slot) }
 }
 
 pub fn largest_hole(records: [u8]) -> Size { tree.widest_hole(records) }
@@ -191,15 +193,16 @@ fn Ledger.write_block(
   record.set(edit records, slot, :offset, offset)
   record.set(edit records, slot, :frames, frames)
   record.set(edit records, slot, :serial, @last_serial)
-  Block { offset, frames, slot, serial: @last_serial }
+  Block { offset, frames, slot, serial: @last_serial, heap_id: @heap_id }
 }
 
-fn read_block(records: [u8], slot: Slot) -> Block {
+fn Ledger.read_block(self, records: [u8], slot: Slot) -> Block {
   Block {
     offset: record.get(records, slot, :offset),
     frames: record.get(records, slot, :frames),
     slot,
     serial: record.get(records, slot, :serial),
+    heap_id: @heap_id,
   }
 }
 

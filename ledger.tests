@@ -5,12 +5,13 @@ test "offsets can pass 32 bits" (extra: u32) {
   frames = 1 << 47
   from = (1 << 33) + each(0, Int(extra))
   var records = List.filled(records_size(2), u8(0))
-  var ledger = Ledger.new(edit records, frames)
+  var ledger = Ledger.new(edit records, frames, 1)
   whole = ledger.allocate(edit records, frames)
   (before, after) = ledger.divide(edit records, whole, from, frames - 1)
 
   expect sound_slots(records) == [before.slot, after.slot]
-  expect first_from(records, from - 1) == before and first_from(records, from) == after
+  expect ledger.first_from(records, from - 1) == before
+  expect ledger.first_from(records, from) == after
   expect largest_hole(records) == frames - 1 - from
   expect ledger.free_frames == largest_hole(records)
 }

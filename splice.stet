@@ -5,6 +5,7 @@
 
 pub module
 
+import clock
 import ./ledger { Ledger }
 import ./record
 
@@ -16,7 +17,7 @@ pub data Pieces { before: Block?, after: Block? }
 // Why a call was refused. A refused call changes nothing.
 pub table Refusal | message: Str {
   bad_size        | "a size is too small or too large"
-  stale_block     | "the block has been cut, rejoined or released"
+  stale_block     | "the block has been cut, rejoined or released, or is another heap's"
   out_of_range    | "a position is out of range for the block"
   repeated_block  | "a piece is listed twice"
   no_hole         | "no hole is large enough"
@@ -45,7 +46,8 @@ pub unique type AudioHeap {
 
 // Makes a heap that holds `capacity` frames, in up to `max_blocks` blocks. Each piece that survives
 // a cut is a block, and each block's record takes 64 bytes.
-pub fn AudioHeap.new(capacity: Int, frame_size: Int, max_blocks: Int) -> AudioHeap fails Refusal {
+pub fn AudioHeap.new(capacity: Int, frame_size: Int, max_blocks: Int) -> AudioHeap fails Refusal
+    uses Random {
   if capacity < 1 or frame_size < 1 or max_blocks < 1 { fail :bad_size }
   records_size = ledger.records_size(u32.of(max_blocks) else fail :bad_size)
   audio_size = capacity.checked_mul(frame_size) else fail :bad_size
@@ -53,7 +55,7 @@ pub fn AudioHeap.new(capacity: Int, frame_size: Int, max_blocks: Int) -> AudioHe
 
   records_start = audio_size.round_up(record.size)  // Keeps the records aligned.
   var region = List.filled(records_start + records_size, u8(0))
-  owners = Ledger.new(edit region[records_start..], capacity)
+  owners = Ledger.new(edit region[records_start..], capacity, clock.random_id(Int.max_value()))
   AudioHeap { capacity, frame_size, max_blocks, region, records_start, ledger: owners }
 }
 
@@ -63,12 +65,12 @@ pub fn AudioHeap.block_count(self) -> Size { @ledger.block_count }
 // The most frames that are free in a row.
 pub fn AudioHeap.largest_hole(self) -> Size { ledger.largest_hole(@records()) }
 
-// Whether a block is still as it was returned, and hasn't been cut, rejoined or released.
-pub fn AudioHeap.is_live(self, block: Block) -> Bool { ledger.is_live(@records(), block) }
+// Whether a block is one that this heap returned, and hasn't been cut, rejoined or released.
+pub fn AudioHeap.is_live(self, block: Block) -> Bool { @ledger.is_live(@records(), block) }
 
 // Returns the block that has the frame at this offset, or else the first one after it. To visit
 // every block, start from 0, and go on from each one's end.
-pub fn AudioHeap.block_from(self, offset: Int) -> Block? { ledger.first_from(@records(), offset) }
+pub fn AudioHeap.block_from(self, offset: Int) -> Block? { @ledger.first_from(@records(), offset) }
 
 // Returns a block's own bytes, to read or to record into.
 pub fn AudioHeap.audio(self, block: Block) -> edit [u8] fails Refusal {

@@ -74,7 +74,33 @@ test "a released block can't reach the one that takes its place" {
   expect heap.is_live(successor)
 }
 
-test "another heap's block is refused unless it's the same in every way" {
+test "a block that's used up in one heap can't free another heap's take" {
+  var mono = AudioHeap.new(1000, 2, 8), other = AudioHeap.new(1000, each(2, 4), 8)
+  released = mono.allocate(100)
+  kept = other.allocate(100)
+  mono.release(released)
+  expect other.release(released) fails :stale_block
+  expect other.is_live(kept) and other.free_frames() == 900
+}
+
+test "every call refuses a live block from a heap that has had just the same calls" {
+  var heap = numbered_heap(10, 4), twin = numbered_heap(10, 4)
+  (first, second) = heap.split(heap.allocate(10), 4)
+  (_, foreign) = twin.split(twin.allocate(10), 4)
+  before = heap.snapshot()
+  expect foreign != second and not heap.is_live(foreign)
+  expect heap.audio(foreign) fails :stale_block
+  expect heap.release(foreign) fails :stale_block
+  expect heap.cut(foreign, 1, 2) fails :stale_block
+  expect heap.hollow(foreign, 1, 2) fails :stale_block
+  expect heap.split(foreign, 1) fails :stale_block
+  expect heap.trim_start(foreign, 1) fails :stale_block
+  expect heap.trim_end(foreign, 1) fails :stale_block
+  expect heap.consolidate([first, foreign]) fails :stale_block
+  expect heap.snapshot() == before and twin.is_live(foreign)
+}
+
+test "a larger heap's block is refused, even if this heap has no such record" {
   var heap = numbered_heap(10, 1), other = numbered_heap(100, 9)
   _ = heap.allocate(4)
   for _ in 0..9 { expect heap.release(other.allocate(11)) fails :stale_block }
