@@ -1,0 +1,63 @@
+// Cuts and rejoins takes that lie on both sides of the 4 GiB mark, and of frame 2^32. Only the
+// pages near those are touched, so this needs little memory.
+import splice { AudioHeap, Block }
+
+// The frames in a take.
+const length = 1000
+
+// Makes a block, and records bytes that depend on their place in it and on the seed.
+fn record_take(edit heap: AudioHeap, seed: Int) -> Block {
+  block = heap.allocate(length)
+  for i, edit byte in heap.audio(block) { byte = u8(1 + (i + seed) % 251) }
+  block
+}
+
+fn check(heap: AudioHeap, block: Block, offset: Int, audio: [u8], step: Str) {
+  if block.offset != offset { panic("{step}: it's at {block.offset}, and not {offset}") }
+  if heap.audio(block) != audio { panic("{step}: its audio has changed") }
+}
+
+// Consolidates the pieces, and checks that the result has their audio.
+fn rejoin(edit heap: AudioHeap, pieces: [Block], offset: Int, step: Str) -> Block {
+  var expected = List<u8>()
+  for piece in pieces { expected.extend(heap.audio(piece)) }
+  joined = heap.consolidate(pieces)
+  check(heap, joined, offset, expected, step)
+  joined
+}
+
+// The heap has a take at its start, a long block that's never touched, and a take from `far` on.
+fn edit_takes(frame_size: Int, far: Int) {
+  var heap = AudioHeap.new(far + 4 * length, frame_size, 8)
+  low = record_take(edit heap, 0)
+  low_audio = copy heap.audio(low)
+  _ = heap.allocate(far - length)
+  high = record_take(edit heap, 100)
+  high_audio = copy heap.audio(high)
+  check(heap, low, 0, low_audio, "the low take")
+
+  (before, after) = heap.hollow(high, 100, 300)
+  check(heap, before, far, high_audio[..100 * frame_size], "before the cut")
+  check(heap, after, far + 300, high_audio[300 * frame_size..], "after the cut")
+  closed = rejoin(edit heap, [before, after], far, "closed up")
+
+  (first, second) = heap.split(closed, 250)
+  swapped = rejoin(edit heap, [second, first], far + 250, "copied in behind")
+  check(heap, low, 0, low_audio, "the low take, afterward")
+
+  both = rejoin(edit heap, [low, swapped], swapped.end(), "moved to a high hole")
+  (most, tail) = heap.split(both, both.frames - 400)
+  (tag, rest) = heap.split(tail, 100)
+  _ = rejoin(edit heap, [rest, tag], rest.offset, "the last hole")
+  (head, body) = heap.split(most, 200)
+  (_, middle) = heap.split(body, 200)
+  (picked, _) = heap.split(middle, 200)
+  _ = rejoin(edit heap, [picked, head], 0, "moved to a low hole")
+}
+
+fn main() {
+  for frame_size in [6, 1] {
+    mark = (1 << 32) / frame_size
+    for far in [mark - length / 2, mark + 12_345] { edit_takes(frame_size, far) }
+  }
+}
