@@ -4,6 +4,8 @@
 //   0 offset    8 frames    16 hole    24 serial    32 widest (left, right)
 //   48 child (left, right)    56 parent    60 height (left, right)    62 mark
 
+part proofs/record
+
 // The size of a cache line.
 pub const size = 64
 
@@ -37,19 +39,43 @@ pub data Subtree { top: Slot, height: u8, widest: Size }
 fn start(slot: Slot) -> Int { Int(slot) * size }
 
 pub inline fn get(records: [u8], slot: Slot, field: Field) -> Size {
+  proved require is_readable(records), slot < entries(records).size
+  claim never panics
+  claim result == entries(records)[slot].get(field)
+
+  proof reads(records, slot)
   Size(records.load_le64(start(slot) + field.at))
 }
 
 pub inline fn set(edit records: [u8], slot: Slot, field: Field, value: Size) {
+  proved require is_readable(records), slot < entries(records).size
+  spec was = entries(old records)
+  claim never panics
+  claim is_readable(records) and links(records) == links(old records)
+  claim entries(records) == was.with_item_at(slot, was[slot].replaced(field, value))
+
   records.store_le64(start(slot) + field.at, u64(value))
+  proof one_changed(old records, records, slot)
 }
 
 pub inline fn parent(records: [u8], slot: Slot) -> Slot {
+  proved require slot < links(records).size
+  claim never panics
+  claim result == links(records)[slot].parent
+
+  proof reads(records, slot)
   records.load_le32(start(slot) + parent_at)
 }
 
 pub inline fn set_parent(edit records: [u8], slot: Slot, above: Slot) {
+  proved require is_readable(records), slot < links(records).size
+  spec was = links(old records)
+  claim never panics
+  claim is_readable(records) and entries(records) == entries(old records)
+  claim links(records) == was.with_item_at(slot, Links { ..was[slot], parent: above })
+
   records.store_le32(start(slot) + parent_at, above)
+  proof one_changed(old records, records, slot)
 }
 
 // Sets or clears a scratch flag, and returns what it was. It's clear between calls of the heap.
@@ -58,10 +84,20 @@ pub inline fn replace_mark(edit records: [u8], slot: Slot, is_marked: Bool) -> B
 }
 
 pub inline fn child(records: [u8], slot: Slot, side: Side) -> Slot {
+  proved require slot < links(records).size
+  claim never panics
+  claim result == links(records)[slot].below(side).top
+
+  proof reads(records, slot)
   records.load_le32(start(slot) + side.child_at)
 }
 
 pub inline fn subtree(records: [u8], slot: Slot, side: Side) -> Subtree {
+  proved require is_readable(records), slot < links(records).size
+  claim never panics
+  claim result.branch() == links(records)[slot].below(side)
+
+  proof reads(records, slot)
   Subtree {
     top: child(records, slot, side),
     height: records[start(slot) + side.height_at],
@@ -70,7 +106,14 @@ pub inline fn subtree(records: [u8], slot: Slot, side: Side) -> Subtree {
 }
 
 pub inline fn set_subtree(edit records: [u8], slot: Slot, side: Side, below: Subtree) {
+  proved require is_readable(records), slot < links(records).size
+  spec was = links(old records)
+  claim never panics
+  claim is_readable(records) and entries(records) == entries(old records)
+  claim links(records) == was.with_item_at(slot, was[slot].replaced(side, below.branch()))
+
   records.store_le32(start(slot) + side.child_at, below.top)
   records[start(slot) + side.height_at] = below.height
   records.store_le64(start(slot) + side.widest_at, u64(below.widest))
+  proof one_changed(old records, records, slot)
 }
