@@ -1,7 +1,7 @@
 // Keeps track of who owns which frames. It's given the records and never the audio, and it trusts
 // its caller to have checked each request.
 import ./record { Slot }
-import ./tree
+import ./tree { Shape }
 
 // A run of frames in a heap. It's good until the block is cut, rejoined or released, and the heap
 // refuses it from then on. Other heaps always refuse it.
@@ -30,6 +30,7 @@ pub type Ledger {
   // The vacant records form a chain through their parents, which stops at tree.end.
   vacant: Slot = tree.end,
   last_serial: Size = no_serial,
+  shape: ProofOnly<Shape>,
 }
 
 // The bytes that it takes to record this many blocks, and the end.
@@ -37,8 +38,7 @@ pub fn records_size(max_blocks: Slot) -> Size { (Int(max_blocks) + 1) * record.s
 
 // The records have to be zeroed.
 pub fn Ledger.new(edit records: [u8], frames: Size, heap_id: Int) -> Ledger {
-  tree.reset(edit records, frames)
-  Ledger { heap_id, free_frames: frames }
+  Ledger { heap_id, free_frames: frames, shape: tree.reset(edit records, frames) }
 }
 
 pub fn Ledger.is_live(self, records: [u8], block: Block) -> Bool {
@@ -47,15 +47,15 @@ pub fn Ledger.is_live(self, records: [u8], block: Block) -> Bool {
 
 // Returns the first block that has a frame at this offset or after it.
 pub fn Ledger.first_from(self, records: [u8], offset: Int) -> Block? {
-  slot = tree.first_from(records, offset)
+  slot = tree.first_from(records, @shape, offset)
   if slot == tree.end { none } else { @read_block(records, slot) }
 }
 
-pub fn largest_hole(records: [u8]) -> Size { tree.widest_hole(records) }
+pub fn Ledger.largest_hole(self, records: [u8]) -> Size { tree.widest_hole(records, @shape) }
 
 // Returns the offset of the lowest hole of at least this many frames.
-pub fn lowest_hole(records: [u8], frames: Size) -> Size? {
-  hole_start(records, try tree.first_fit(records, frames))
+pub fn Ledger.lowest_hole(self, records: [u8], frames: Size) -> Size? {
+  hole_start(records, try tree.first_fit(records, @shape, frames))
 }
 
 // Whether a block is listed twice. It leaves the records as they were.
@@ -71,13 +71,13 @@ pub fn has_repeat(edit records: [u8], blocks: [Block]) -> Bool {
 
 // Counts the frames from the first piece to the first block that's in the way. The pieces that
 // follow it in order aren't in the way, since each can slide down before its frames are needed.
-pub fn room_in_place(records: [u8], pieces: [Block]) -> Size {
+pub fn Ledger.room_in_place(self, records: [u8], pieces: [Block]) -> Size {
   require pieces.size > 0
 
-  var next = tree.next(records, pieces[0].slot)
+  var next = tree.next(records, @shape, pieces[0].slot)
   for piece in pieces[1..] {
     if piece.slot != next { break }
-    next = tree.next(records, next)
+    next = tree.next(records, @shape, next)
   }
 
   record.get(records, next, :offset) - pieces[0].offset
@@ -86,7 +86,7 @@ pub fn room_in_place(records: [u8], pieces: [Block]) -> Size {
 // Makes a block at the start of the lowest hole that's large enough. There has to be such a hole,
 // and a spare record.
 pub fn Ledger.allocate(edit self, edit records: [u8], frames: Size) -> Block {
-  next = tree.first_fit(records, frames) else panic("the caller found a hole")
+  next = tree.first_fit(records, @shape, frames) else panic("the caller found a hole")
   @insert_before(edit records, next, hole_start(records, next), frames)
 }
 
@@ -106,7 +106,7 @@ pub fn Ledger.join(
   }
 
   @release(edit records, pieces[0])
-  @insert_before(edit records, tree.first_from(records, offset), offset, frames)
+  @insert_before(edit records, tree.first_from(records, @shape, offset), offset, frames)
 }
 
 // Makes a block inside the hole that comes before `next`.
@@ -119,17 +119,17 @@ fn Ledger.insert_before(
 ) -> Block {
   block = @write_block(edit records, @take_slot(records), offset, frames)
   record.set(edit records, block.slot, :hole, offset - hole_start(records, next))
-  tree.insert(edit records, block.slot, :left, next)
+  tree.insert(edit records, @shape, block.slot, :left, next)
   tree.set_hole(edit records, next, record.get(records, next, :offset) - block.end())
   @free_frames -= frames
   block
 }
 
 pub fn Ledger.release(edit self, edit records: [u8], block: Block) {
-  next = tree.next(records, block.slot)
+  next = tree.next(records, @shape, block.slot)
   merged = record.get(records, next, :offset) - hole_start(records, block.slot)
   tree.set_hole(edit records, next, merged)
-  tree.remove(edit records, block.slot)
+  tree.remove(edit records, @shape, block.slot)
 
   record.set(edit records, block.slot, :serial, no_serial)
   record.set_parent(edit records, block.slot, @vacant)
@@ -146,7 +146,7 @@ pub fn Ledger.resize(edit self, edit records: [u8], block: Block, from: Size, to
   }
 
   if to != block.end() {
-    next = tree.next(records, block.slot)
+    next = tree.next(records, @shape, block.slot)
     tree.set_hole(edit records, next, record.get(records, next, :offset) - to)
   }
 
@@ -166,7 +166,7 @@ pub fn Ledger.divide(
   before = @write_block(edit records, block.slot, block.offset, from - block.offset)
   after = @write_block(edit records, @take_slot(records), to, block.end() - to)
   record.set(edit records, after.slot, :hole, to - from)
-  tree.insert(edit records, after.slot, :right, before.slot)
+  tree.insert(edit records, @shape, after.slot, :right, before.slot)
   @free_frames += to - from
   (before, after)
 }

@@ -12,6 +12,11 @@ test "offsets can pass 32 bits" (extra: u32) {
   expect sound_slots(records) == [before.slot, after.slot]
   expect ledger.first_from(records, from - 1) == before
   expect ledger.first_from(records, from) == after
-  expect largest_hole(records) == frames - 1 - from
-  expect ledger.free_frames == largest_hole(records)
+  expect ledger.largest_hole(records) == frames - 1 - from
+  expect ledger.free_frames == ledger.largest_hole(records)
+}
+
+// All that a call could change in a Ledger, which can't be compared since it holds a shape.
+pub fn counters(ledger: Ledger) -> [Int; 4] {
+  [ledger.free_frames, ledger.block_count, ledger.vacant, ledger.last_serial]
 }

@@ -63,7 +63,7 @@ pub fn AudioHeap.free_frames(self) -> Size { @ledger.free_frames }
 pub fn AudioHeap.block_count(self) -> Size { @ledger.block_count }
 
 // The most frames that are free in a row.
-pub fn AudioHeap.largest_hole(self) -> Size { ledger.largest_hole(@records()) }
+pub fn AudioHeap.largest_hole(self) -> Size { @ledger.largest_hole(@records()) }
 
 // Whether a block is one that this heap returned, and hasn't been cut, rejoined or released.
 pub fn AudioHeap.is_live(self, block: Block) -> Bool { @ledger.is_live(@records(), block) }
@@ -233,10 +233,10 @@ pub fn AudioHeap.consolidate(edit self, pieces: [Block]) -> Block fails Refusal 
 
   if ledger.has_repeat(edit @region[@records_start..], pieces) { fail :repeated_block }
   frames = pieces.sum(piece => piece.frames)
-  offset = if ledger.room_in_place(@records(), pieces) >= frames {
+  offset = if @ledger.room_in_place(@records(), pieces) >= frames {
     pieces[0].offset
   } else {
-    ledger.lowest_hole(@records(), frames) else fail :no_hole
+    @ledger.lowest_hole(@records(), frames) else fail :no_hole
   }
 
   gather(edit @region[..@records_start], @frame_size, pieces, offset)

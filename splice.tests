@@ -17,7 +17,7 @@ fn AudioHeap.layout(self) -> List<(Int, Int)> {
 }
 
 // All that a call could change.
-fn AudioHeap.snapshot(self) -> (List<u8>, Ledger) { (@region, @ledger) }
+fn AudioHeap.snapshot(self) -> (List<u8>, [Int; 4]) { (@region, ledger.counters(@ledger)) }
 
 test "a heap's sizes are checked" {
   too_small = each(0, -1, Int.min_value())

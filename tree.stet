@@ -3,7 +3,12 @@
 // Only blocks have records. A hole is a number in the record of the block that follows it, so
 // freeing frames needs no record for them, and two holes can never lie side by side. Records are
 // relinked but never moved, so a slot names the same block for as long as it lives.
-import ./record { Side, Slot, Subtree }
+//
+// A `shape` says what order the records are in. It's only for proofs, and holds nothing at run
+// time.
+import ./record { Branch, Entry, Links, Side, Slot, Subtree }
+
+part proofs/tree
 
 // The record of an empty block just past the last frame, which holds the last hole. The tree is its
 // left subtree, so every block has a parent and a next block.
@@ -14,21 +19,56 @@ const no_child: Slot = end
 const empty = Subtree { top: no_child, height: 0, widest: 0 }
 
 // Makes a tree with no blocks, and one hole of all the frames.
-pub fn reset(edit records: [u8], frames: Size) {
+pub fn reset(edit records: [u8], frames: Size) -> ProofOnly<Shape> {
   records[..record.size].fill(0)
   record.set(edit records, end, :offset, frames)
   record.set(edit records, end, :hole, frames)
+  proof_only(only_the_end(view(records).links.size))
 }
 
-pub fn widest_hole(records: [u8]) -> Size { summary(records, end).widest }
+pub fn widest_hole(records: [u8], shape: ProofOnly<Shape>) -> Size {
+  proved require is_tree(records, shape)
+  claim never panics
+  claim result == view(records).widest()
+
+  proof is_shallow(view(records), shape, end, end)
+  summary(records, end).widest
+}
 
 // Returns the record that follows the lowest hole of at least this many frames.
-pub fn first_fit(records: [u8], frames: Size) -> Slot? {
+pub fn first_fit(records: [u8], shape: ProofOnly<Shape>, frames: Size) -> Slot? {
   require frames > 0
+  proved require is_tree(records, shape)
+  spec tree = view(records)
+  claim never panics
+  claim terminates
+  claim (result is none) == (tree.widest() < frames)
+  claim if result is some(found) {
+    shape.has(found)
+      and tree.entry(found).hole >= frames
+      and every rank in 0..shape.rank(found) { tree.entry(shape.slot(rank)).hole < frames }
+  }
 
-  if widest_hole(records) < frames { return none }
+  if widest_hole(records, shape) < frames { return none }
   var slot = end
   loop {
+    invariant shape.has(slot) and tree.summary(slot).widest >= frames
+    invariant every rank in 0..shape.span(slot).from { tree.entry(shape.slot(rank)).hole < frames }
+    decreases max(shape.width(slot), 0)
+
+    proof {
+      linked(tree, shape, slot)
+      ranked(shape, slot)
+      settled(tree, shape, end, tree.child(slot, :left))
+      settled(tree, shape, end, tree.child(slot, :right))
+    }
+
+    prove every rank in shape.span(slot).from..shape.rank(slot) {
+      tree.entry(shape.slot(rank)).hole <= tree.below(slot, :left).widest
+    } by {
+      within_widest(tree, shape, slot, :left, rank)
+    }
+
     left = record.subtree(records, slot, :left)
     if left.widest >= frames {
       slot = left.top
@@ -41,9 +81,33 @@ pub fn first_fit(records: [u8], frames: Size) -> Slot? {
 }
 
 // Returns the first block that has a frame at this offset or after it, or else the end.
-pub fn first_from(records: [u8], offset: Int) -> Slot {
+pub fn first_from(records: [u8], shape: ProofOnly<Shape>, offset: Int) -> Slot {
+  proved require is_tree(records, shape)
+  spec tree = view(records)
+  claim never panics
+  claim terminates
+  claim shape.has(result) and (result == end or tree.entry(result).end() > offset)
+  claim ends_by(tree, shape, shape.rank(result), offset)
+
+  proof linked(tree, shape, end)
   var found = end, slot = record.child(records, end, :left)
   while slot != no_child {
+    invariant shape.has(found) and (found == end or tree.entry(found).end() > offset)
+    invariant if slot == no_child {
+      ends_by(tree, shape, shape.rank(found), offset)
+    } else {
+      shape.has(slot)
+        and shape.span(slot).to == shape.rank(found)
+        and ends_by(tree, shape, shape.span(slot).from, offset)
+    }
+
+    decreases if slot == no_child { 0 } else { max(shape.width(slot), 0) }
+
+    proof {
+      linked(tree, shape, slot)
+      ranked(shape, slot)
+    }
+
     if record.get(records, slot, :offset) + record.get(records, slot, :frames) > offset {
       found = slot
       slot = record.child(records, slot, :left)
@@ -56,12 +120,28 @@ pub fn first_from(records: [u8], offset: Int) -> Slot {
 }
 
 // Returns the block after this one, or else the end.
-pub fn next(records: [u8], block: Slot) -> Slot {
+pub fn next(records: [u8], shape: ProofOnly<Shape>, block: Slot) -> Slot {
+  proved require is_tree(records, shape), shape.has_block(block)
+  spec tree = view(records)
+  claim never panics
+  claim terminates
+  claim shape.rank(result) == shape.rank(block) + 1
+
+  proof linked(tree, shape, block)
   right = record.child(records, block, :right)
-  if right != no_child { return outermost(records, right, :left) }
+  if right != no_child { return outermost(records, shape, right, :left) }
 
   var slot = block
-  while side_of(records, slot) is :right { slot = record.parent(records, slot) }
+  proof linked(tree, shape, tree.parent(slot))
+  while side_of(records, slot) is :right {
+    invariant shape.has_block(slot) and shape.span(slot).to == shape.rank(block) + 1
+    invariant is_linked_at(tree, shape, slot) and is_linked_at(tree, shape, tree.parent(slot))
+    decreases shape.span(slot).from
+
+    slot = record.parent(records, slot)
+    proof linked(tree, shape, tree.parent(slot))
+  }
+
   record.parent(records, slot)
 }
 
@@ -71,7 +151,7 @@ pub fn set_hole(edit records: [u8], slot: Slot, frames: Size) {
 }
 
 // Links a record, whose hole is already set, just before (left) or just after (right) another.
-pub fn insert(edit records: [u8], slot: Slot, side: Side, neighbor: Slot) {
+pub fn insert(edit records: [u8], shape: ProofOnly<Shape>, slot: Slot, side: Side, neighbor: Slot) {
   record.set_subtree(edit records, slot, :left, empty)
   record.set_subtree(edit records, slot, :right, empty)
 
@@ -79,7 +159,7 @@ pub fn insert(edit records: [u8], slot: Slot, side: Side, neighbor: Slot) {
   (parent, free_side) = if below == no_child {
     (neighbor, side)
   } else {
-    (outermost(records, below, side.other()), side.other())
+    (outermost(records, shape, below, side.other()), side.other())
   }
 
   attach(edit records, parent, free_side, summary(records, slot))
@@ -87,14 +167,14 @@ pub fn insert(edit records: [u8], slot: Slot, side: Side, neighbor: Slot) {
 }
 
 // Unlinks a block's record. Its hole leaves the tree with it.
-pub fn remove(edit records: [u8], slot: Slot) {
+pub fn remove(edit records: [u8], shape: ProofOnly<Shape>, slot: Slot) {
   right = record.child(records, slot, :right)
   if record.child(records, slot, :left) == no_child or right == no_child {
     return bypass(edit records, slot)
   }
 
   // The next block takes its place. Bypassing that may rotate this record, so it's read afterward.
-  heir = outermost(records, right, :left)
+  heir = outermost(records, shape, right, :left)
   bypass(edit records, heir)
   for side in Side.all {
     attach(edit records, heir, side, record.subtree(records, slot, side))
@@ -115,19 +195,45 @@ fn replace_child(edit records: [u8], child: Slot, replacement: Subtree) {
   retrace(edit records, parent)
 }
 
-fn outermost(records: [u8], top: Slot, side: Side) -> Slot {
+fn outermost(records: [u8], shape: ProofOnly<Shape>, top: Slot, side: Side) -> Slot {
+  proved require is_linked(view(records), shape), shape.has_block(top)
+  spec tree = view(records)
+  spec edge = if side is :left { shape.span(top).from } else { shape.span(top).to }
+  claim never panics
+  claim terminates
+  claim shape.has_block(result) and tree.child(result, side) == no_child
+  claim shape.span_below(result, side) == Span { from: edge, to: edge }
+
   var slot = top
-  while record.child(records, slot, side) != no_child { slot = record.child(records, slot, side) }
+  proof linked(tree, shape, slot)
+  while record.child(records, slot, side) != no_child {
+    invariant shape.has_block(slot) and is_linked_at(tree, shape, slot)
+    invariant edge == if side is :left { shape.span(slot).from } else { shape.span(slot).to }
+    decreases shape.width(slot)
+
+    slot = record.child(records, slot, side)
+    proof linked(tree, shape, slot)
+  }
+
   slot
 }
 
 // Which of its parent's children a record is.
 inline fn side_of(records: [u8], slot: Slot) -> Side {
+  proved require view(records).has(slot), view(records).has(view(records).parent(slot))
+  claim never panics
+  claim result == view(records).side_of(slot)
+
   if record.child(records, record.parent(records, slot), :left) == slot { :left } else { :right }
 }
 
 // What a record's parent should know about it.
 inline fn summary(records: [u8], slot: Slot) -> Subtree {
+  proved require record.is_readable(records), view(records).has(slot)
+  proved require view(records).is_at_most(slot, 254)
+  claim never panics
+  claim result.branch() == view(records).summary(slot)
+
   left = record.subtree(records, slot, :left)
   right = record.subtree(records, slot, :right)
   Subtree {

@@ -4,9 +4,12 @@
 import random
 import ./soundness { sound_slots }
 
+// A shape holds nothing when a test runs, so any will do.
+fn shape() -> ProofOnly<Shape> { proof_only(only_the_end(1)) }
+
 fn new_records(blocks: Size) -> List<u8> {
   var records = List.filled((blocks + 1) * record.size, u8(0xaa))
-  reset(edit records, 0)
+  _ = reset(edit records, 0)
   records
 }
 
@@ -14,12 +17,12 @@ fn new_records(blocks: Size) -> List<u8> {
 fn expect_same(records: [u8], order: [Slot]) {
   expect sound_slots(records) == order
   with_end = order + [end]
-  for i, slot in order { expect next(records, slot) == with_end[i + 1] }
+  for i, slot in order { expect next(records, shape(), slot) == with_end[i + 1] }
 
   holes = with_end.map(slot => record.get(records, slot, :hole))
-  expect widest_hole(records) == holes.max()
+  expect widest_hole(records, shape()) == holes.max()
   for frames in [1, 10, 45, 49, 50] {
-    expect first_fit(records, frames)
+    expect first_fit(records, shape(), frames)
       == holes.find_where(hole => hole >= frames).map(i => with_end[i])
   }
 }
@@ -27,9 +30,9 @@ fn expect_same(records: [u8], order: [Slot]) {
 // Inserts a record so that it becomes order[at].
 fn insert_at(edit records: [u8], edit order: List<Slot>, slot: Slot, at: Int, side: Side) {
   if side is :right and at > 0 {
-    insert(edit records, slot, :right, order[at - 1])
+    insert(edit records, shape(), slot, :right, order[at - 1])
   } else {
-    insert(edit records, slot, :left, order.get(at) else end)
+    insert(edit records, shape(), slot, :left, order.get(at) else end)
   }
 
   order.insert(at, slot)
@@ -55,16 +58,18 @@ test "blocks that arrive in order make a shallow tree, where each frame can be f
     record.set(edit records, Slot(n), :offset, base + 3 * n)
     record.set(edit records, Slot(n), :frames, 2)
     record.set(edit records, Slot(n), :hole, 1)
-    insert(edit records, Slot(n), :left, end)
+    insert(edit records, shape(), Slot(n), :left, end)
   }
 
   expect sound_slots(records).size == 1023
   expect record.subtree(records, end, :left).height == 10
   for n in 1..=1023 {
-    for offset in 3 * n - 1..=3 * n + 1 { expect first_from(records, base + offset) == Slot(n) }
+    for offset in 3 * n - 1..=3 * n + 1 {
+      expect first_from(records, shape(), base + offset) == Slot(n)
+    }
   }
 
-  expect first_from(records, base + 3 * 1023 + 2) == end
+  expect first_from(records, shape(), base + 3 * 1023 + 2) == end
 }
 
 test "the tree agrees with a list as records come and go" (seed: u8) {
@@ -78,7 +83,7 @@ test "the tree agrees with a list as records come and go" (seed: u8) {
       insert_at(edit records, edit order, slot, rng.below(order.size + 1), Side.all[rng.below(2)])
     } else if not order.is_empty() {
       slot = order.remove(rng.below(order.size))
-      remove(edit records, slot)
+      remove(edit records, shape(), slot)
       vacant.push(slot)
     }
 
@@ -96,7 +101,7 @@ test "removing the root again and again empties the tree" (shift: u8) {
 
   while not order.is_empty() {
     root = record.child(records, end, :left)
-    remove(edit records, root)
+    remove(edit records, shape(), root)
     order.retain(slot => slot != root)
     expect_same(records, order)
   }

@@ -33,6 +33,8 @@ pub spec fn is_readable(records: [u8]) -> Bool {
   every slot in 0..records.size / size { is_readable_at(records, slot) }
 }
 
+pub spec fn Entry.end(self) -> Int { @offset + @frames }
+
 pub spec fn Entry.get(self, field: Field) -> Int {
   match field {
     :offset => @offset
