@@ -119,8 +119,8 @@ fn Ledger.insert_before(
 ) -> Block {
   block = @write_block(edit records, @take_slot(records), offset, frames)
   record.set(edit records, block.slot, :hole, offset - hole_start(records, next))
-  tree.insert(edit records, @shape, block.slot, :left, next)
-  tree.set_hole(edit records, next, record.get(records, next, :offset) - block.end())
+  tree.insert(edit records, edit @shape, block.slot, :left, next)
+  tree.set_hole(edit records, edit @shape, next, record.get(records, next, :offset) - block.end())
   @free_frames -= frames
   block
 }
@@ -128,8 +128,8 @@ fn Ledger.insert_before(
 pub fn Ledger.release(edit self, edit records: [u8], block: Block) {
   next = tree.next(records, @shape, block.slot)
   merged = record.get(records, next, :offset) - hole_start(records, block.slot)
-  tree.set_hole(edit records, next, merged)
-  tree.remove(edit records, @shape, block.slot)
+  tree.set_hole(edit records, edit @shape, next, merged)
+  tree.remove(edit records, edit @shape, block.slot)
 
   record.set(edit records, block.slot, :serial, no_serial)
   record.set_parent(edit records, block.slot, @vacant)
@@ -142,12 +142,12 @@ pub fn Ledger.release(edit self, edit records: [u8], block: Block) {
 // have to be free.
 pub fn Ledger.resize(edit self, edit records: [u8], block: Block, from: Size, to: Size) -> Block {
   if from != block.offset {
-    tree.set_hole(edit records, block.slot, from - hole_start(records, block.slot))
+    tree.set_hole(edit records, edit @shape, block.slot, from - hole_start(records, block.slot))
   }
 
   if to != block.end() {
     next = tree.next(records, @shape, block.slot)
-    tree.set_hole(edit records, next, record.get(records, next, :offset) - to)
+    tree.set_hole(edit records, edit @shape, next, record.get(records, next, :offset) - to)
   }
 
   @free_frames += block.frames - (to - from)
@@ -166,7 +166,7 @@ pub fn Ledger.divide(
   before = @write_block(edit records, block.slot, block.offset, from - block.offset)
   after = @write_block(edit records, @take_slot(records), to, block.end() - to)
   record.set(edit records, after.slot, :hole, to - from)
-  tree.insert(edit records, @shape, after.slot, :right, before.slot)
+  tree.insert(edit records, edit @shape, after.slot, :right, before.slot)
   @free_frames += to - from
   (before, after)
 }

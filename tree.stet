@@ -8,7 +8,7 @@
 // time.
 import ./record { Branch, Entry, Links, Side, Slot, Subtree }
 
-part proofs/tree
+part proofs/tree, proofs/balance
 
 // The record of an empty block just past the last frame, which holds the last hole. The tree is its
 // left subtree, so every block has a parent and a next block.
@@ -145,13 +145,31 @@ pub fn next(records: [u8], shape: ProofOnly<Shape>, block: Slot) -> Slot {
   record.parent(records, slot)
 }
 
-pub fn set_hole(edit records: [u8], slot: Slot, frames: Size) {
+pub fn set_hole(edit records: [u8], edit shape: ProofOnly<Shape>, slot: Slot, frames: Size) {
+  proved require is_tree(records, shape), shape.has(slot)
+  spec was = view(old records)
+  claim never panics
+  claim terminates
+  claim is_tree(records, shape)
+    and shape.order == old shape.order
+    and shape.ranks == old shape.ranks
+  claim view(records).entries
+    == was.entries.with_item_at(slot, was.entry(slot).replaced(:hole, frames))
+  claim keeps_spares(was, view(records), old shape)
+
   record.set(edit records, slot, :hole, frames)
-  retrace(edit records, slot)
+  proof survives_edits(was, view(records), shape, slot)
+  retrace(edit records, edit shape, slot)
 }
 
 // Links a record, whose hole is already set, just before (left) or just after (right) another.
-pub fn insert(edit records: [u8], shape: ProofOnly<Shape>, slot: Slot, side: Side, neighbor: Slot) {
+pub fn insert(
+  edit records: [u8],
+  edit shape: ProofOnly<Shape>,
+  slot: Slot,
+  side: Side,
+  neighbor: Slot,
+) {
   record.set_subtree(edit records, slot, :left, empty)
   record.set_subtree(edit records, slot, :right, empty)
 
@@ -163,36 +181,41 @@ pub fn insert(edit records: [u8], shape: ProofOnly<Shape>, slot: Slot, side: Sid
   }
 
   attach(edit records, parent, free_side, summary(records, slot))
-  retrace(edit records, parent)
+  retrace(edit records, edit shape, parent)
 }
 
 // Unlinks a block's record. Its hole leaves the tree with it.
-pub fn remove(edit records: [u8], shape: ProofOnly<Shape>, slot: Slot) {
+pub fn remove(edit records: [u8], edit shape: ProofOnly<Shape>, slot: Slot) {
   right = record.child(records, slot, :right)
   if record.child(records, slot, :left) == no_child or right == no_child {
-    return bypass(edit records, slot)
+    return bypass(edit records, edit shape, slot)
   }
 
   // The next block takes its place. Bypassing that may rotate this record, so it's read afterward.
   heir = outermost(records, shape, right, :left)
-  bypass(edit records, heir)
+  bypass(edit records, edit shape, heir)
   for side in Side.all {
     attach(edit records, heir, side, record.subtree(records, slot, side))
   }
 
-  replace_child(edit records, slot, summary(records, heir))
+  replace_child(edit records, edit shape, slot, summary(records, heir))
 }
 
 // Unlinks a record that has at most one child.
-fn bypass(edit records: [u8], slot: Slot) {
+fn bypass(edit records: [u8], edit shape: ProofOnly<Shape>, slot: Slot) {
   side: Side = if record.child(records, slot, :left) == no_child { :right } else { :left }
-  replace_child(edit records, slot, record.subtree(records, slot, side))
+  replace_child(edit records, edit shape, slot, record.subtree(records, slot, side))
 }
 
-fn replace_child(edit records: [u8], child: Slot, replacement: Subtree) {
+fn replace_child(
+  edit records: [u8],
+  edit shape: ProofOnly<Shape>,
+  child: Slot,
+  replacement: Subtree,
+) {
   parent = record.parent(records, child)
   attach(edit records, parent, side_of(records, child), replacement)
-  retrace(edit records, parent)
+  retrace(edit records, edit shape, parent)
 }
 
 fn outermost(records: [u8], shape: ProofOnly<Shape>, top: Slot, side: Side) -> Slot {
@@ -244,17 +267,45 @@ inline fn summary(records: [u8], slot: Slot) -> Subtree {
 }
 
 inline fn attach(edit records: [u8], parent: Slot, side: Side, below: Subtree) {
+  proved require record.is_readable(records),
+    view(records).has(parent),
+    view(records).has(below.top)
+  claim never panics
+  claim record.is_readable(records)
+  claim view(records) == view(old records).attached(parent, side, below.branch())
+
+  proof unfold view(records).attached(parent, side, below.branch())
   record.set_subtree(edit records, parent, side, below)
   if below.top != no_child { record.set_parent(edit records, below.top, parent) }
 }
 
 // After a change to a record, rebalances and updates those above it, as far up as it matters.
-fn retrace(edit records: [u8], changed: Slot) {
+fn retrace(edit records: [u8], edit shape: ProofOnly<Shape>, changed: Slot) {
+  proved require is_tree_but_for(records, shape, changed), shape.has(changed)
+  claim never panics
+  claim terminates
+  claim is_tree(records, shape)
+    and shape.order == old shape.order
+    and shape.ranks == old shape.ranks
+  claim view(records).entries == view(old records).entries
+  claim keeps_spares(view(old records), view(records), old shape)
+
   var slot = changed
   while slot != end {
+    invariant is_tree_but_for(records, shape, slot) and shape.has(slot)
+    invariant shape.order == old shape.order and shape.ranks == old shape.ranks
+    invariant view(records).entries == view(old records).entries
+    invariant keeps_spares(view(old records), view(records), old shape)
+    decreases shape.order.size - shape.width(slot)
+
+    proof {
+      linked(view(records), shape, slot)
+      linked(view(records), shape, view(records).parent(slot))
+    }
+
     parent = record.parent(records, slot)
     side = side_of(records, slot)
-    balanced = rebalance(edit records, slot)
+    balanced = rebalance(edit records, edit shape, slot)
     if balanced == record.subtree(records, parent, side) { return }
     attach(edit records, parent, side, balanced)
     slot = parent
@@ -263,28 +314,88 @@ fn retrace(edit records: [u8], changed: Slot) {
 
 // How much taller the subtree on this side is than the other.
 inline fn lean(records: [u8], slot: Slot, side: Side) -> Int {
+  proved require record.is_readable(records), view(records).has(slot)
+  claim never panics
+  claim result == view(records).lean_to(slot, side)
+
   Int(record.subtree(records, slot, side).height)
     - Int(record.subtree(records, slot, side.other()).height)
 }
 
 // Returns the balanced subtree, for the caller to attach.
-inline fn rebalance(edit records: [u8], slot: Slot) -> Subtree {
+inline fn rebalance(edit records: [u8], edit shape: ProofOnly<Shape>, slot: Slot) -> Subtree {
+  proved require is_tree_but_for(records, shape, slot), shape.has_block(slot)
+  spec was = view(old records)
+  claim never panics
+  claim record.is_readable(records) and view(records).entries == was.entries
+  claim view(records).has(result.top)
+  claim is_passed_up(
+    was,
+    old shape,
+    view(records).attached(was.parent(slot), was.side_of(slot), result.branch()),
+    shape,
+    slot,
+  )
+  claim if result.branch() == view(records).below(was.parent(slot), was.side_of(slot)) {
+    view(records) == was and is_tree(records, shape)
+  }
+
+  proof {
+    is_shallow(was, shape, slot, slot)
+    linked(was, shape, slot)
+  }
+
   leftward = lean(records, slot, :left)
-  if -1 <= leftward <= 1 { return summary(records, slot) }
+  if -1 <= leftward <= 1 {
+    proof summary_settles(was, shape, slot)
+    return summary(records, slot)
+  }
 
   tall: Side = if leftward > 0 { :left } else { :right }
   child = record.child(records, slot, tall)
-  if lean(records, child, tall) < 0 {
-    straightened = rotate(edit records, child, tall.other())
-    attach(edit records, slot, tall, straightened)
+  proof {
+    around_rotation(was, shape, slot, tall)
+    settled(was, shape, slot, child)
   }
 
-  rotate(edit records, slot, tall)
+  if lean(records, child, tall) < 0 {
+    proof {
+      straightens(was, shape, slot, tall)
+      two_rotations_settle(was, shape, slot, tall)
+      around_rotation(was, shape, child, tall.other())
+      settled(was, shape, slot, was.child(child, tall.other()))
+    }
+
+    straightened = rotate(edit records, edit shape, child, tall.other())
+    attach(edit records, slot, tall, straightened)
+  } else {
+    proof one_rotation_settles(was, shape, slot, tall)
+  }
+
+  rotate(edit records, edit shape, slot, tall)
 }
 
 // Lifts the child on this side above the record, and returns the subtree that it now heads.
-fn rotate(edit records: [u8], slot: Slot, side: Side) -> Subtree {
+fn rotate(edit records: [u8], edit shape: ProofOnly<Shape>, slot: Slot, side: Side) -> Subtree {
+  spec was = view(old records)
+  proved require record.is_readable(records), can_rotate(was, shape, slot, side)
+  proved require was.below(slot, side.other()).height <= 250,
+    was.is_at_most(was.child(slot, side), 250)
+  claim never panics
+  claim record.is_readable(records) and view(records).entries == was.entries
+  claim result.top == was.child(slot, side)
+  claim view(records).at(was.parent(slot)) == was.at(was.parent(slot))
+  claim view(records).attached(was.parent(slot), was.side_of(slot), result.branch())
+    == was.rotated(slot, side)
+  claim shape == (old shape).rotated(slot, side, result.top)
+
+  proof {
+    around_rotation(was, shape, slot, side)
+    unfold was.rotated(slot, side)
+  }
+
   child = record.child(records, slot, side)
+  shape = proof_only(shape.rotated(slot, side, child))
   attach(edit records, slot, side, record.subtree(records, child, side.other()))
   attach(edit records, child, side.other(), summary(records, slot))
   summary(records, child)

@@ -162,6 +162,11 @@ spec fn is_settled_at(tree: View, slot: Int, changed: Int) -> Bool {
   }
 }
 
+// The ledger chains its spare records through their parents, so the tree has to leave those alone.
+pub spec fn keeps_spares(before: View, after: View, shape: Shape) -> Bool {
+  every slot in 0..shape.ranks.size { shape.has(slot) or after.parent(slot) == before.parent(slot) }
+}
+
 // The definitions above are opaque, so that a proof sees only the records that it names in these.
 pub proof fn ranked(shape: Shape, slot: Int) {
   require shape.is_indexed()
@@ -272,4 +277,34 @@ proof fn is_shallow(tree: View, shape: Shape, changed: Int, slot: Int) {
   prove fewest_records(65) > 1 << 32 by { unfold fewest_records(65) 34 }
   if tree.at(slot).left.height > 64 { fewest_grows(65, tree.at(slot).left.height) }
   if tree.at(slot).right.height > 64 { fewest_grows(65, tree.at(slot).right.height) }
+}
+
+// Only the holes of the records that are in the tree matter to it.
+pub proof fn survives_edits(before: View, after: View, shape: Shape, changed: Int) {
+  require is_linked(before, shape), is_settled(before, shape, end)
+  require after.entries.size == before.entries.size, after.links.size == before.links.size
+  require every slot in 0..shape.ranks.size {
+    if shape.has(slot) {
+      after.at(slot) == before.at(slot)
+        and (slot == changed or after.entry(slot).hole == before.entry(slot).hole)
+    }
+  }
+
+  claim is_linked(after, shape) and is_settled(after, shape, changed)
+
+  prove every slot in 0..shape.ranks.size {
+    if shape.has(slot) { is_linked_at(after, shape, slot) }
+  } by {
+    linked(before, shape, slot)
+  }
+
+  prove every slot in 0..shape.ranks.size {
+    if shape.has_block(slot) { is_settled_at(after, slot, changed) }
+  } by {
+    linked(before, shape, slot)
+    settled(before, shape, end, slot)
+  }
+
+  unfold all_linked(after, shape)
+  unfold is_settled(after, shape, changed)
 }
