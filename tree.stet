@@ -8,7 +8,7 @@
 // time.
 import ./record { Branch, Entry, Links, Side, Slot, Subtree }
 
-part proofs/tree, proofs/balance
+part proofs/tree, proofs/balance, proofs/relinking
 
 // The record of an empty block just past the last frame, which holds the last hole. The tree is its
 // left subtree, so every block has a parent and a next block.
@@ -18,11 +18,18 @@ pub const end: Slot = 0
 const no_child: Slot = end
 const empty = Subtree { top: no_child, height: 0, widest: 0 }
 
-// Makes a tree with no blocks, and one hole of all the frames.
+// Makes a tree with no blocks, and one hole of all the frames. The records have to be zeroed.
 pub fn reset(edit records: [u8], frames: Size) -> ProofOnly<Shape> {
-  records[..record.size].fill(0)
+  proved require record.is_blank(records), view(records).has(end)
+  claim never panics
+  claim is_tree(records, result) and result.order == [end]
+  claim view(records).entries == view(old records).entries
+    .with_item_at(end, Entry { offset: frames, frames: 0, hole: frames, serial: 0 })
+
+  proof record.blank(records, end)
   record.set(edit records, end, :offset, frames)
   record.set(edit records, end, :hole, frames)
+  proof only_the_end_is_a_tree(view(records))
   proof_only(only_the_end(view(records).links.size))
 }
 
@@ -170,8 +177,26 @@ pub fn insert(
   side: Side,
   neighbor: Slot,
 ) {
+  spec was = view(old records)
+  spec at = (old shape).rank(neighbor) + if side is :left { 0 } else { 1 }
+  proved require is_tree(records, shape), was.has(slot), not shape.has(slot)
+  proved require shape.has(neighbor), at < shape.order.size < 1 << 32
+  claim never panics
+  claim terminates
+  claim is_tree(records, shape) and view(records).entries == was.entries
+  claim shape.order == old shape.order[..at] + [slot] + old shape.order[at..]
+  claim every other in 0..was.links.size {
+    shape.has(other) == (other == slot or (old shape).has(other))
+  }
+
+  claim keeps_spares(was, view(records), shape)
+
   record.set_subtree(edit records, slot, :left, empty)
   record.set_subtree(edit records, slot, :right, empty)
+  proof {
+    survives_edits(was, view(records), shape, end)
+    linked(view(records), shape, neighbor)
+  }
 
   below = record.child(records, neighbor, side)
   (parent, free_side) = if below == no_child {
@@ -180,12 +205,25 @@ pub fn insert(
     (outermost(records, shape, below, side.other()), side.other())
   }
 
+  proof insertion(view(records), shape, slot, parent, free_side, at)
+  shape = proof_only(shape.inserted(slot, at))
   attach(edit records, parent, free_side, summary(records, slot))
   retrace(edit records, edit shape, parent)
 }
 
 // Unlinks a block's record. Its hole leaves the tree with it.
 pub fn remove(edit records: [u8], edit shape: ProofOnly<Shape>, slot: Slot) {
+  proved require is_tree(records, shape), shape.has_block(slot)
+  claim never panics
+  claim terminates
+  claim is_tree(records, shape)
+  claim is_removal(view(old records), old shape, view(records), shape, slot)
+
+  proof {
+    linked(view(records), shape, slot)
+    ranked(shape, slot)
+  }
+
   right = record.child(records, slot, :right)
   if record.child(records, slot, :left) == no_child or right == no_child {
     return bypass(edit records, edit shape, slot)
@@ -193,26 +231,70 @@ pub fn remove(edit records: [u8], edit shape: ProofOnly<Shape>, slot: Slot) {
 
   // The next block takes its place. Bypassing that may rotate this record, so it's read afterward.
   heir = outermost(records, shape, right, :left)
+  proof ranked(shape, heir)
+  prove shape.rank(heir) == shape.rank(slot) + 1
   bypass(edit records, edit shape, heir)
-  for side in Side.all {
-    attach(edit records, heir, side, record.subtree(records, slot, side))
+
+  spec tree = view(records)
+  proof {
+    ordered(shape, (old shape).rank(slot))
+    prove shape.rank(slot) == (old shape).rank(slot)
+    linked(tree, shape, slot)
+    linked(tree, shape, tree.parent(slot))
+    is_shallow(tree, shape, end, slot)
+    inheritance(tree, shape, slot, heir)
+    unfold tree.inherited(slot, heir)
   }
 
+  shape = proof_only(shape.inherited(slot, heir))
+  prove shape.order == (old shape).order.without((old shape).rank(slot))
+  attach(edit records, heir, :left, record.subtree(records, slot, :left))
+  attach(edit records, heir, :right, record.subtree(records, slot, :right))
+  prove view(records) == tree.adopted(slot, heir)
+    and view(records).parent(slot) == tree.parent(slot)
+  prove keeps_spares(view(old records), view(records), old shape)
   replace_child(edit records, edit shape, slot, summary(records, heir))
 }
 
 // Unlinks a record that has at most one child.
 fn bypass(edit records: [u8], edit shape: ProofOnly<Shape>, slot: Slot) {
+  spec was = view(old records)
+  proved require is_tree(records, shape), shape.has_block(slot)
+  proved require was.child(slot, :left) == no_child or was.child(slot, :right) == no_child
+  claim never panics
+  claim terminates
+  claim is_tree(records, shape) and is_removal(was, old shape, view(records), shape, slot)
+
   side: Side = if record.child(records, slot, :left) == no_child { :right } else { :left }
+  proof {
+    linked(was, shape, slot)
+    linked(was, shape, was.parent(slot))
+    bypassing(was, shape, slot, side)
+  }
+
+  shape = proof_only(shape.removed(slot))
   replace_child(edit records, edit shape, slot, record.subtree(records, slot, side))
 }
 
+// The shape is the one that the tree will have afterward.
 fn replace_child(
   edit records: [u8],
   edit shape: ProofOnly<Shape>,
   child: Slot,
   replacement: Subtree,
 ) {
+  spec was = view(old records)
+  spec replaced = was.replaced(child, replacement.branch())
+  proved require record.is_readable(records), was.has(child)
+  proved require shape.has(was.parent(child)), shape.has(replacement.top)
+  proved require is_linked(replaced, shape), is_settled(replaced, shape, was.parent(child))
+  claim never panics
+  claim terminates
+  claim is_tree(records, shape)
+    and shape.order == old shape.order
+    and shape.ranks == old shape.ranks
+  claim view(records).entries == was.entries and keeps_spares(was, view(records), old shape)
+
   parent = record.parent(records, child)
   attach(edit records, parent, side_of(records, child), replacement)
   retrace(edit records, edit shape, parent)

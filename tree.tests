@@ -9,6 +9,7 @@ fn any_shape() -> ProofOnly<Shape> { proof_only(only_the_end(1)) }
 
 fn new_records(blocks: Size) -> List<u8> {
   var records = List.filled((blocks + 1) * record.size, u8(0xaa))
+  records[..record.size].fill(0)
   _ = reset(edit records, 0)
   records
 }

@@ -33,6 +33,10 @@ pub spec fn is_readable(records: [u8]) -> Bool {
   every slot in 0..records.size / size { is_readable_at(records, slot) }
 }
 
+pub spec fn is_blank(records: [u8]) -> Bool {
+  every byte in records { byte == 0 }
+}
+
 pub spec fn Entry.end(self) -> Int { @offset + @frames }
 
 pub spec fn Entry.get(self, field: Field) -> Int {
@@ -151,4 +155,16 @@ proof fn one_changed(before: [u8], after: [u8], slot: Int) {
   unfold links(before)
   unfold links(after)
   unfold is_readable(after)
+}
+
+pub proof fn blank(records: [u8], slot: Int) {
+  require is_blank(records), 0 <= slot < records.size / size
+
+  spec nothing = Branch { top: 0, height: 0, widest: 0 }
+  claim is_readable(records)
+  claim entries(records)[slot] == Entry { offset: 0, frames: 0, hole: 0, serial: 0 }
+  claim links(records)[slot] == Links { parent: 0, left: nothing, right: nothing }
+
+  reads(records, slot)
+  unfold is_readable(records)
 }

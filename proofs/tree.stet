@@ -54,7 +54,7 @@ pub spec fn view(records: [u8]) -> View {
 
 spec fn no_branch() -> Branch { Branch { top: no_child, height: 0, widest: 0 } }
 
-spec fn View.has(self, slot: Int) -> Bool { 0 <= slot < @links.size }
+pub spec fn View.has(self, slot: Int) -> Bool { 0 <= slot < @links.size }
 
 pub spec fn View.entry(self, slot: Int) -> Entry {
   @entries.get(slot) else Entry { offset: 0, frames: 0, hole: 0, serial: 0 }
@@ -165,6 +165,17 @@ spec fn is_settled_at(tree: View, slot: Int, changed: Int) -> Bool {
 // The ledger chains its spare records through their parents, so the tree has to leave those alone.
 pub spec fn keeps_spares(before: View, after: View, shape: Shape) -> Bool {
   every slot in 0..shape.ranks.size { shape.has(slot) or after.parent(slot) == before.parent(slot) }
+}
+
+// The tree has lost this record and no other, and the rest of them say what they did.
+pub spec fn is_removal(before: View, was: Shape, after: View, shape: Shape, slot: Int) -> Bool {
+  0 <= was.rank(slot) < was.order.size
+    and shape.order == was.order.without(was.rank(slot))
+    and (every other in 0..was.ranks.size {
+      shape.has(other) == (other != slot and was.has(other))
+    })
+    and after.entries == before.entries
+    and keeps_spares(before, after, was)
 }
 
 // The definitions above are opaque, so that a proof sees only the records that it names in these.
@@ -307,4 +318,16 @@ pub proof fn survives_edits(before: View, after: View, shape: Shape, changed: In
 
   unfold all_linked(after, shape)
   unfold is_settled(after, shape, changed)
+}
+
+proof fn only_the_end_is_a_tree(tree: View) {
+  require tree.has(end), tree.entries.size == tree.links.size
+  require tree.at(end).left == no_branch(), tree.at(end).right == no_branch()
+
+  spec shape = only_the_end(tree.links.size)
+  claim is_linked(tree, shape) and is_settled(tree, shape, end)
+
+  unfold shape.is_indexed()
+  unfold all_linked(tree, shape)
+  unfold is_settled(tree, shape, end)
 }
