@@ -1,7 +1,9 @@
 // Keeps track of who owns which frames. It's given the records and never the audio, and it trusts
 // its caller to have checked each request.
-import ./record { Slot }
-import ./tree { Shape }
+import ./record { Entry, Slot }
+import ./tree { Shape, View, view }
+
+part proofs/ledger
 
 // A run of frames in a heap. It's good until the block is cut, rejoined or released, and the heap
 // refuses it from then on. Other heaps always refuse it.
@@ -13,6 +15,7 @@ pub type Block {
   serial: Size,
   heap_id: Int,
 }
+  claim @frames > 0 and @serial != no_serial
 
 Block is Equal
 
@@ -31,6 +34,7 @@ pub type Ledger {
   vacant: Slot = tree.end,
   last_serial: Size = no_serial,
   shape: ProofOnly<Shape>,
+  spares: ProofOnly<List<Int>> = proof_only([]),
 }
 
 // The bytes that it takes to record this many blocks, and the end.
@@ -38,24 +42,84 @@ pub fn records_size(max_blocks: Slot) -> Size { (Int(max_blocks) + 1) * record.s
 
 // The records have to be zeroed.
 pub fn Ledger.new(edit records: [u8], frames: Size, heap_id: Int) -> Ledger {
-  Ledger { heap_id, free_frames: frames, shape: tree.reset(edit records, frames) }
+  proved require record.is_blank(records), 0 <= max_blocks(records) < 1 << 32
+  claim never panics
+  claim result.is_valid(records) and capacity(records) == frames
+  claim result.free_frames == frames and result.block_count == 0
+  claim every block: Block { not result.holds(records, block) }
+
+  prove every slot in 0..view(records).entries.size {
+    view(records).entries[slot].serial == no_serial
+  } by {
+    record.blank(records, slot)
+  }
+
+  ledger = Ledger { heap_id, free_frames: frames, shape: tree.reset(edit records, frames) }
+  proof starts_valid(ledger, records)
+  ledger
 }
 
 pub fn Ledger.is_live(self, records: [u8], block: Block) -> Bool {
-  records_size(block.slot) <= records.size and @read_block(records, block.slot) == block
+  proved require @is_valid(records)
+  claim never panics
+  claim result == @holds(records, block)
+
+  proof unfold @is_valid(records)
+  block.heap_id == @heap_id
+    and records_size(block.slot) <= records.size
+    and record.get(records, block.slot, :serial) == block.serial
+    and record.get(records, block.slot, :offset) == block.offset
+    and record.get(records, block.slot, :frames) == block.frames
 }
 
 // Returns the first block that has a frame at this offset or after it.
 pub fn Ledger.first_from(self, records: [u8], offset: Int) -> Block? {
+  proved require @is_valid(records)
+  claim never panics
+  claim terminates
+  claim if result is some(found) { @holds(records, found) and found.end() > offset }
+  claim every block: Block {
+    if @holds(records, block) and block.end() > offset {
+      result is some(found) and found.offset <= block.offset
+    }
+  }
+
+  proof unfold @is_valid(records)
   slot = tree.first_from(records, @shape, offset)
+  proof laid_out(view(records), @shape, slot)
+  prove every block: Block {
+    if @holds(records, block) and block.end() > offset {
+      slot != tree.end and view(records).entry(slot).offset <= block.offset
+    }
+  } by {
+    laid_out(view(records), @shape, block.slot)
+    in_order(view(records), @shape, slot, block.slot)
+  }
+
   if slot == tree.end { none } else { @read_block(records, slot) }
 }
 
-pub fn Ledger.largest_hole(self, records: [u8]) -> Size { tree.widest_hole(records, @shape) }
+pub fn Ledger.largest_hole(self, records: [u8]) -> Size {
+  proved require @is_valid(records)
+  claim never panics
+  claim result == widest(records)
+
+  proof unfold @is_valid(records)
+  tree.widest_hole(records, @shape)
+}
 
 // Returns the offset of the lowest hole of at least this many frames.
 pub fn Ledger.lowest_hole(self, records: [u8], frames: Size) -> Size? {
-  hole_start(records, try tree.first_fit(records, @shape, frames))
+  proved require @is_valid(records), frames > 0
+  claim never panics
+  claim terminates
+  claim (result is none) == (widest(records) < frames)
+  claim if result is some(offset) { @is_free(records, offset, offset + frames) }
+
+  proof unfold @is_valid(records)
+  next = try tree.first_fit(records, @shape, frames)
+  proof hole_is_free(self, records, next)
+  hole_start(records, next)
 }
 
 // Whether a block is listed twice. It leaves the records as they were.
@@ -197,6 +261,15 @@ fn Ledger.write_block(
 }
 
 fn Ledger.read_block(self, records: [u8], slot: Slot) -> Block {
+  proved require @is_valid(records), @shape.has_block(slot)
+  claim never panics
+  claim @holds(records, result) and result.slot == slot
+
+  proof {
+    unfold @is_valid(records)
+    laid_out(view(records), @shape, slot)
+  }
+
   Block {
     offset: record.get(records, slot, :offset),
     frames: record.get(records, slot, :frames),
@@ -208,5 +281,11 @@ fn Ledger.read_block(self, records: [u8], slot: Slot) -> Block {
 
 // Where the hole before this record begins.
 fn hole_start(records: [u8], slot: Slot) -> Size {
+  proved require record.is_readable(records),
+    view(records).has(slot),
+    start(view(records).entry(slot)) >= 0
+  claim never panics
+  claim result == start(view(records).entry(slot))
+
   record.get(records, slot, :offset) - record.get(records, slot, :hole)
 }

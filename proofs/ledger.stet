@@ -1,0 +1,369 @@
+// What it means for a ledger to agree with its records.
+part of ledger
+
+pub spec fn Ledger.is_valid(self, records: [u8]) -> Bool {
+  opaque
+  all = view(records)
+  tree.is_tree(records, @shape)
+    and all.entries.size <= 1 << 32
+    and is_laid_out(all, @shape)
+    and is_chained(all, @shape, @spares, @vacant)
+    and (every entry in all.entries { entry.serial <= @last_serial })
+    and @block_count == @shape.order.size - 1
+    and @block_count == all.entries.count(entry => entry.serial != no_serial)
+    and @free_frames == capacity(records) - all.entries.sum(entry => owned(entry))
+}
+
+pub spec fn capacity(records: [u8]) -> Int { view(records).entry(tree.end).offset }
+pub spec fn max_blocks(records: [u8]) -> Int { view(records).entries.size - 1 }
+pub spec fn widest(records: [u8]) -> Int { view(records).widest() }
+
+spec fn owned(entry: Entry) -> Int {
+  if entry.serial == no_serial { 0 } else { entry.frames }
+}
+
+spec fn start(entry: Entry) -> Int { entry.offset - entry.hole }
+
+// The block is live.
+pub spec fn Ledger.holds(self, records: [u8], block: Block) -> Bool {
+  entry = view(records).entry(block.slot)
+  block.heap_id == @heap_id
+    and entry.serial == block.serial
+    and entry.offset == block.offset
+    and entry.frames == block.frames
+}
+
+// The block is from the past or from another heap, so this ledger won't give it out from now on.
+pub spec fn Ledger.is_past(self, block: Block) -> Bool {
+  block.heap_id != @heap_id or block.serial <= @last_serial
+}
+
+pub spec fn Ledger.is_foreign(self, block: Block) -> Bool { block.heap_id != @heap_id }
+
+// It's the same heap's ledger, at the same time or later.
+pub spec fn Ledger.follows(self, records: [u8], earlier: Ledger, before: [u8]) -> Bool {
+  @is_valid(records)
+    and @heap_id == earlier.heap_id
+    and @last_serial >= earlier.last_serial
+    and capacity(records) == capacity(before)
+}
+
+// No live block has any of these frames.
+pub spec fn Ledger.is_free(self, records: [u8], from: Int, to: Int) -> Bool {
+  0 <= from <= to <= capacity(records) and every block: Block {
+    if @holds(records, block) { block.avoids(from, to) }
+  }
+}
+
+pub spec fn Block.avoids(self, from: Int, to: Int) -> Bool {
+  @offset + @frames <= from or to <= @offset
+}
+
+pub spec fn are_distinct(blocks: [Block]) -> Bool {
+  every j in 0..blocks.size {
+    every i in 0..j { blocks[i] != blocks[j] }
+  }
+}
+
+pub spec fn total_frames(blocks: [Block]) -> Int { blocks.sum(block => block.frames) }
+
+// The blocks are just the records that are in the tree, and with their holes they tile the heap.
+spec fn is_laid_out(all: View, shape: Shape) -> Bool {
+  opaque
+  (every slot in 0..all.entries.size { is_owned_at(all, shape, slot) })
+    and every rank in 0..shape.order.size { is_tiled_at(all, shape, rank) }
+}
+
+spec fn is_owned_at(all: View, shape: Shape, slot: Int) -> Bool {
+  entry = all.entry(slot)
+  (entry.serial != no_serial) == shape.has_block(slot)
+    and if slot == tree.end {
+      entry.frames == 0
+    } else {
+      entry.serial == no_serial or entry.frames > 0
+    }
+}
+
+spec fn is_tiled_at(all: View, shape: Shape, rank: Int) -> Bool {
+  entry = all.entry(shape.slot(rank))
+  entry.hole >= 0
+    and start(entry) == if rank == 0 { 0 } else { all.entry(shape.slot(rank - 1)).end() }
+}
+
+// The spares are the vacant records that have been used before, with the latest last.
+spec fn is_chained(all: View, shape: Shape, spares: [Int], vacant: Int) -> Bool {
+  opaque
+  highest = shape.order.size - 1 + spares.size
+  highest < all.entries.size
+    and vacant == (spares.last() else tree.end)
+    and (every slot in 0..all.entries.size {
+      if shape.has(slot) { slot <= highest }
+    })
+    and (every i, spare in spares {
+      0 < spare <= highest
+        and not shape.has(spare)
+        and all.parent(spare) == if i == 0 { tree.end } else { spares[i - 1] }
+    })
+    and every j in 0..spares.size {
+      every i in 0..j { spares[i] != spares[j] }
+    }
+}
+
+spec fn is_sound(all: View, shape: Shape) -> Bool {
+  shape.is_indexed()
+    and shape.ranks.size == all.entries.size
+    and shape.rank(tree.end) == shape.order.size - 1 >= 0
+    and is_laid_out(all, shape)
+}
+
+proof fn laid_out(all: View, shape: Shape, slot: Int) {
+  require is_sound(all, shape)
+  claim is_owned_at(all, shape, slot)
+  claim if shape.has(slot) {
+    shape.rank(slot) < shape.order.size
+      and shape.slot(shape.rank(slot)) == slot
+      and is_tiled_at(all, shape, shape.rank(slot))
+  }
+
+  tree.ranked(shape, slot)
+  unfold is_laid_out(all, shape)
+}
+
+proof fn tiled(all: View, shape: Shape, rank: Int) {
+  require is_sound(all, shape)
+  claim if 0 <= rank < shape.order.size {
+    shape.rank(shape.slot(rank)) == rank
+      and is_tiled_at(all, shape, rank)
+      and is_owned_at(all, shape, shape.slot(rank))
+  }
+
+  tree.ordered(shape, rank)
+  laid_out(all, shape, shape.slot(rank))
+}
+
+proof fn ranks_ascend(all: View, shape: Shape, low: Int, high: Int) {
+  require is_sound(all, shape), 0 <= low < high < shape.order.size
+  decreases high
+  claim all.entry(shape.slot(low)).end() <= start(all.entry(shape.slot(high)))
+
+  tiled(all, shape, high)
+  tiled(all, shape, high - 1)
+  if low < high - 1 { ranks_ascend(all, shape, low, high - 1) }
+}
+
+// Of two records in the tree, the earlier ends before the later one's hole starts.
+proof fn in_order(all: View, shape: Shape, a: Int, b: Int) {
+  require is_sound(all, shape)
+  claim if shape.has(a) and shape.has(b) {
+    if shape.rank(a) < shape.rank(b) {
+      all.entry(a).end() <= start(all.entry(b))
+    } else {
+      a == b or (shape.rank(b) < shape.rank(a) and all.entry(b).end() <= start(all.entry(a)))
+    }
+  }
+
+  laid_out(all, shape, a)
+  laid_out(all, shape, b)
+  if 0 <= shape.rank(a) < shape.rank(b) { ranks_ascend(all, shape, shape.rank(a), shape.rank(b)) }
+  if 0 <= shape.rank(b) < shape.rank(a) { ranks_ascend(all, shape, shape.rank(b), shape.rank(a)) }
+}
+
+proof fn in_bounds(all: View, shape: Shape, slot: Int) {
+  require is_sound(all, shape)
+
+  spec entry = all.entry(slot)
+  claim is_owned_at(all, shape, slot)
+  claim if shape.has(slot) {
+    0 <= start(entry) <= entry.offset <= entry.end() <= all.entry(tree.end).offset
+  }
+
+  laid_out(all, shape, slot)
+  laid_out(all, shape, tree.end)
+  tiled(all, shape, 0)
+  in_order(all, shape, shape.slot(0), slot)
+  in_order(all, shape, slot, tree.end)
+}
+
+spec fn overlap(offset: Int, frames: Int, from: Int, to: Int) -> Int {
+  max(min(offset + frames, to) - max(offset, from), 0)
+}
+
+// Runs of frames that don't overlap can't have more of a stretch than it holds.
+proof fn share_a_stretch<T: Exact>(
+  runs: [T],
+  offset: fn(T) -> Int,
+  frames: fn(T) -> Int,
+  from: Int,
+  to: Int,
+) {
+  require from <= to, every run in runs { frames(run) >= 0 }
+  require every j in 0..runs.size {
+    every i in 0..j {
+      overlap(offset(runs[i]), frames(runs[i]), offset(runs[j]), offset(runs[j]) + frames(runs[j]))
+        == 0
+    }
+  }
+
+  decreases runs.size
+  claim runs.sum(run => overlap(offset(run), frames(run), from, to)) <= to - from
+
+  if runs.last() is some(last) {
+    rest = runs[..runs.size - 1]
+    low = min(max(offset(last), from), to)
+    high = min(max(offset(last) + frames(last), from), to)
+    share_a_stretch(rest, offset, frames, from, low)
+    share_a_stretch(rest, offset, frames, high, to)
+    prove every run in rest {
+      overlap(offset(run), frames(run), from, to)
+        == overlap(offset(run), frames(run), from, low)
+          + overlap(offset(run), frames(run), high, to)
+    }
+
+    prove rest.sum(run => overlap(offset(run), frames(run), from, to))
+      == rest.sum(run => overlap(offset(run), frames(run), from, low))
+        + rest.sum(run => overlap(offset(run), frames(run), high, to))
+  }
+}
+
+proof fn blocks_fit(all: View, shape: Shape) {
+  require is_sound(all, shape)
+
+  spec frames = all.entry(tree.end).offset
+  claim 0 <= all.entries.sum(entry => owned(entry)) <= frames
+
+  in_bounds(all, shape, tree.end)
+  prove every slot in 0..all.entries.size {
+    0
+      <= owned(all.entries[slot])
+      == overlap(all.entries[slot].offset, owned(all.entries[slot]), 0, frames)
+  } by {
+    in_bounds(all, shape, slot)
+  }
+
+  prove every j in 0..all.entries.size {
+    every i in 0..j {
+      overlap(
+        all.entries[i].offset,
+        owned(all.entries[i]),
+        all.entries[j].offset,
+        all.entries[j].offset + owned(all.entries[j]),
+      ) == 0
+    }
+  } by {
+    in_order(all, shape, i, j)
+    in_bounds(all, shape, i)
+    in_bounds(all, shape, j)
+  }
+
+  share_a_stretch(all.entries, entry => entry.offset, entry => owned(entry), 0, frames)
+}
+
+// These are what the heap's proofs rely on.
+pub proof fn is_inside(ledger: Ledger, records: [u8], block: Block) {
+  require ledger.is_valid(records)
+  claim if ledger.holds(records, block) {
+    block.offset + block.frames <= capacity(records)
+      and ledger.is_past(block)
+      and ledger.block_count > 0
+  }
+
+  unfold ledger.is_valid(records)
+  in_bounds(view(records), ledger.shape, block.slot)
+  laid_out(view(records), ledger.shape, block.slot)
+  laid_out(view(records), ledger.shape, tree.end)
+}
+
+pub proof fn are_apart(ledger: Ledger, records: [u8], a: Block, b: Block) {
+  require ledger.is_valid(records)
+  claim if ledger.holds(records, a) and ledger.holds(records, b) {
+    a == b or a.avoids(b.offset, b.offset + b.frames)
+  }
+
+  unfold ledger.is_valid(records)
+  laid_out(view(records), ledger.shape, a.slot)
+  laid_out(view(records), ledger.shape, b.slot)
+  in_order(view(records), ledger.shape, a.slot, b.slot)
+}
+
+proof fn hole_is_free(ledger: Ledger, records: [u8], slot: Int) {
+  require ledger.is_valid(records), ledger.shape.has(slot)
+
+  spec all = view(records)
+  claim ledger.is_free(records, start(all.entry(slot)), all.entry(slot).offset)
+
+  unfold ledger.is_valid(records)
+  in_bounds(all, ledger.shape, slot)
+  prove every block: Block {
+    if ledger.holds(records, block) { block.avoids(start(all.entry(slot)), all.entry(slot).offset) }
+  } by {
+    laid_out(all, ledger.shape, block.slot)
+    in_order(all, ledger.shape, block.slot, slot)
+  }
+}
+
+// Free frames in a row all lie in one hole.
+proof fn is_in_a_hole(ledger: Ledger, records: [u8], from: Size, to: Int) {
+  require ledger.is_valid(records),
+    tree.is_tree(records, ledger.shape),
+    ledger.is_free(records, from, to),
+    from < to
+
+  spec next = tree.first_from(records, ledger.shape, from)
+  claim start(view(records).entry(next)) <= from and to <= view(records).entry(next).offset
+
+  unfold ledger.is_valid(records)
+  laid_out(view(records), ledger.shape, next)
+  if next != tree.end { prove ledger.read_block(records, next).avoids(from, to) }
+}
+
+pub proof fn is_within_widest(ledger: Ledger, records: [u8], from: Size, to: Int) {
+  require ledger.is_valid(records), ledger.is_free(records, from, to), from < to
+  claim to - from <= widest(records)
+
+  unfold ledger.is_valid(records)
+  is_in_a_hole(ledger, records, from, to)
+  tree.no_hole_is_wider(records, ledger.shape, tree.first_from(records, ledger.shape, from))
+}
+
+// The hole before this record is the lowest that's as wide as this.
+proof fn is_lowest(ledger: Ledger, records: [u8], next: Int, frames: Int, from: Size) {
+  spec all = view(records)
+
+  require ledger.is_valid(records), ledger.shape.has(next), frames > 0
+  require every rank in 0..ledger.shape.rank(next) {
+    all.entry(ledger.shape.slot(rank)).hole < frames
+  }
+
+  claim if ledger.is_free(records, from, from + frames) { start(all.entry(next)) <= from }
+
+  unfold ledger.is_valid(records)
+  if ledger.is_free(records, from, from + frames) {
+    found = tree.first_from(records, ledger.shape, from)
+    is_in_a_hole(ledger, records, from, from + frames)
+    laid_out(all, ledger.shape, found)
+    in_bounds(all, ledger.shape, next)
+    in_order(all, ledger.shape, next, found)
+  }
+}
+
+proof fn starts_valid(ledger: Ledger, records: [u8]) {
+  spec all = view(records)
+
+  require tree.is_tree(records, ledger.shape),
+    ledger.shape.order == [tree.end],
+    all.entries.size <= 1 << 32
+  require every entry in all.entries { entry.serial == no_serial }
+  require all.entry(tree.end)
+    == Entry { offset: ledger.free_frames, frames: 0, hole: ledger.free_frames, serial: no_serial }
+  require ledger.block_count == 0, ledger.vacant == tree.end, ledger.spares.size == 0
+
+  claim ledger.is_valid(records)
+
+  prove every slot in 0..all.entries.size { ledger.shape.has(slot) == (slot == tree.end) } by {
+    tree.ranked(ledger.shape, slot)
+  }
+
+  unfold is_laid_out(all, ledger.shape)
+  unfold is_chained(all, ledger.shape, ledger.spares, ledger.vacant)
+  unfold ledger.is_valid(records)
+}
