@@ -3,7 +3,7 @@
 import ./record { Entry, Slot }
 import ./tree { Shape, View, view }
 
-part proofs/ledger
+part proofs/ledger, proofs/changes
 
 // A run of frames in a heap. It's good until the block is cut, rejoined or released, and the heap
 // refuses it from then on. Other heaps always refuse it.
@@ -150,7 +150,26 @@ pub fn Ledger.room_in_place(self, records: [u8], pieces: [Block]) -> Size {
 // Makes a block at the start of the lowest hole that's large enough. There has to be such a hole,
 // and a spare record.
 pub fn Ledger.allocate(edit self, edit records: [u8], frames: Size) -> Block {
+  proved require @is_valid(records),
+    0 < frames <= widest(records),
+    @block_count < max_blocks(records)
+  claim never panics except [out_of_serials]
+  claim terminates
+  claim @has_added(records, old self, old records, result) and result.frames == frames
+  claim (old self).is_free(old records, result.offset, result.end())
+  claim every from: Size {
+    if (old self).is_free(old records, from, from + frames) { result.offset <= from }
+  }
+
+  proof unfold @is_valid(records)
   next = tree.first_fit(records, @shape, frames) else panic("the caller found a hole")
+  proof hole_is_free(self, records, next)
+  prove every from: Size {
+    if @is_free(records, from, from + frames) { start(view(records).entry(next)) <= from }
+  } by {
+    is_lowest(self, records, next, frames, from)
+  }
+
   @insert_before(edit records, next, hole_start(records, next), frames)
 }
 
@@ -181,41 +200,130 @@ fn Ledger.insert_before(
   offset: Size,
   frames: Size,
 ) -> Block {
+  spec was = view(old records)
+  proved require @is_valid(records),
+    @shape.has(next),
+    frames > 0,
+    @block_count < max_blocks(records)
+  proved require start(was.entry(next)) <= offset, offset + frames <= was.entry(next).offset
+  claim never panics except [out_of_serials]
+  claim terminates
+  claim @has_added(records, old self, old records, result)
+  claim result.offset == offset and result.frames == frames
+
+  proof {
+    unfold @is_valid(records)
+    has_a_spare(self, records)
+    laid_out(was, @shape, next)
+    in_bounds(was, @shape, next)
+  }
+
   block = @write_block(edit records, @take_slot(records), offset, frames)
   record.set(edit records, block.slot, :hole, offset - hole_start(records, next))
+  proof tree.survives_edits(was, view(records), @shape, tree.end)
   tree.insert(edit records, edit @shape, block.slot, :left, next)
   tree.set_hole(edit records, edit @shape, next, record.get(records, next, :offset) - block.end())
+  proof {
+    insertion_lays_out(was, old @shape, view(records), @shape, block, next)
+    chain_shrinks(was, old self, view(records), self)
+    blocks_fit(view(records), @shape)
+  }
+
   @free_frames -= frames
+  proof unfold @is_valid(records)
   block
 }
 
 pub fn Ledger.release(edit self, edit records: [u8], block: Block) {
+  proved require @is_valid(records), @holds(records, block)
+  spec was = view(old records)
+  claim never panics
+  claim terminates
+  claim @follows(records, old self, old records)
+  claim every other: Block {
+    @holds(records, other) == (other != block and (old self).holds(old records, other))
+  }
+
+  claim @block_count == old @block_count - 1 and @free_frames == old @free_frames + block.frames
+
+  proof {
+    unfold @is_valid(records)
+    in_bounds(was, @shape, block.slot)
+    laid_out(was, @shape, block.slot)
+  }
+
   next = tree.next(records, @shape, block.slot)
+  proof laid_out(was, @shape, next)
   merged = record.get(records, next, :offset) - hole_start(records, block.slot)
   tree.set_hole(edit records, edit @shape, next, merged)
   tree.remove(edit records, edit @shape, block.slot)
 
+  spec unlinked = view(records)
   record.set(edit records, block.slot, :serial, no_serial)
   record.set_parent(edit records, block.slot, @vacant)
   @vacant = block.slot
+  @spares = proof_only(@spares + [Int(block.slot)])
+  proof {
+    tree.survives_edits(unlinked, view(records), @shape, tree.end)
+    release_lays_out(was, old @shape, view(records), @shape, block.slot, next)
+    chain_grows(was, old self, view(records), self, block.slot)
+    blocks_fit(view(records), @shape)
+  }
+
   @block_count -= 1
   @free_frames += block.frames
+  proof unfold @is_valid(records)
 }
 
-// Moves a block's edges to `from` and `to`, which are offsets in the heap. Any frames that it gains
-// have to be free.
+// Moves a block's edges to `from` and `to`, which are offsets in the heap. It can only gain frames
+// at its end, and those have to be free.
 pub fn Ledger.resize(edit self, edit records: [u8], block: Block, from: Size, to: Size) -> Block {
+  proved require @is_valid(records), @holds(records, block)
+  proved require block.offset <= from < to, @can_reach(records, block, to)
+  spec was = view(old records)
+  claim never panics except [out_of_serials]
+  claim terminates
+  claim @follows(records, old self, old records)
+  claim result.offset == from and result.end() == to and not (old self).is_past(result)
+  claim every other: Block {
+    @holds(records, other)
+      == (other == result or (other != block and (old self).holds(old records, other)))
+  }
+
+  claim @block_count == old @block_count
+    and @free_frames == old @free_frames + block.frames - (to - from)
+
+  spec following = @shape.slot(@shape.rank(block.slot) + 1)
+  proof {
+    unfold @is_valid(records)
+    in_bounds(was, @shape, block.slot)
+    laid_out(was, @shape, block.slot)
+    stops_at_next(self, records, block, to)
+    laid_out(was, @shape, following)
+  }
+
   if from != block.offset {
     tree.set_hole(edit records, edit @shape, block.slot, from - hole_start(records, block.slot))
   }
 
   if to != block.end() {
     next = tree.next(records, @shape, block.slot)
+    proof tree.ranked(old @shape, next)
     tree.set_hole(edit records, edit @shape, next, record.get(records, next, :offset) - to)
   }
 
+  spec holed = view(records)
+  resized = @write_block(edit records, block.slot, from, to - from)
+  proof {
+    tree.survives_edits(holed, view(records), @shape, tree.end)
+    resize_lays_out(was, old @shape, view(records), @shape, resized, following)
+    chain_stays(was, old self, view(records), @shape)
+    blocks_fit(view(records), @shape)
+  }
+
   @free_frames += block.frames - (to - from)
-  @write_block(edit records, block.slot, from, to - from)
+  proof unfold @is_valid(records)
+  resized
 }
 
 // Frees the frames between two offsets inside a block, and returns the blocks on either side. There
@@ -227,16 +335,55 @@ pub fn Ledger.divide(
   from: Size,
   to: Size,
 ) -> (Block, Block) {
+  proved require @is_valid(records), @holds(records, block)
+  proved require block.offset < from <= to < block.end(), @block_count < max_blocks(records)
+  spec was = view(old records)
+  claim never panics except [out_of_serials]
+  claim terminates
+  claim @follows(records, old self, old records)
+  claim result.0.offset == block.offset
+    and result.0.end() == from
+    and not (old self).is_past(result.0)
+  claim result.1.offset == to and result.1.end() == block.end() and not (old self).is_past(result.1)
+  claim every other: Block {
+    @holds(records, other)
+      == (other == result.0
+        or other == result.1
+        or (other != block and (old self).holds(old records, other)))
+  }
+
+  claim @block_count == old @block_count + 1 and @free_frames == old @free_frames + to - from
+
+  proof {
+    unfold @is_valid(records)
+    has_a_spare(self, records)
+    laid_out(was, @shape, block.slot)
+    laid_out(was, @shape, tree.end)
+  }
+
   before = @write_block(edit records, block.slot, block.offset, from - block.offset)
   after = @write_block(edit records, @take_slot(records), to, block.end() - to)
   record.set(edit records, after.slot, :hole, to - from)
+  proof tree.survives_edits(was, view(records), @shape, tree.end)
   tree.insert(edit records, edit @shape, after.slot, :right, before.slot)
+  proof {
+    division_lays_out(was, old @shape, view(records), @shape, before, after)
+    chain_shrinks(was, old self, view(records), self)
+    blocks_fit(view(records), @shape)
+  }
+
   @free_frames += to - from
+  proof unfold @is_valid(records)
   (before, after)
 }
 
 fn Ledger.take_slot(edit self, records: [u8]) -> Slot {
+  proved require view(records).has(@spare_slot()), @block_count < max_blocks(records) < 1 << 32
+  claim never panics
+  claim result == (old self).spare_slot()
+
   @block_count += 1
+  @spares = proof_only(without_last(@spares))
 
   // With none vacant, the slots in use are the lowest ones.
   if @vacant == tree.end { return Slot(@block_count) }
@@ -253,12 +400,23 @@ fn Ledger.write_block(
   offset: Size,
   frames: Size,
 ) -> Block {
-  @last_serial += 1
+  spec was = view(old records)
+  proved require record.is_readable(records), was.has(slot), frames > 0
+  claim never panics except [out_of_serials]
+  claim self == Ledger { ..old self, last_serial: @last_serial } and @last_serial > old @last_serial
+  claim result == Block { offset, frames, slot, serial: @last_serial, heap_id: @heap_id }
+  claim record.is_readable(records) and view(records).links == was.links
+  claim view(records).entries == was.entries.with_item_at(slot, result.entry(was.entry(slot).hole))
+
+  @last_serial = Size.of(@last_serial + 1) else out_of_serials()
   record.set(edit records, slot, :offset, offset)
   record.set(edit records, slot, :frames, frames)
   record.set(edit records, slot, :serial, @last_serial)
   Block { offset, frames, slot, serial: @last_serial, heap_id: @heap_id }
 }
+
+// Starting again would revive old blocks. At ten million a second, it takes 200 years to get here.
+pub fn out_of_serials() -> never { panic("the heap has made 2^56 blocks") }
 
 fn Ledger.read_block(self, records: [u8], slot: Slot) -> Block {
   proved require @is_valid(records), @shape.has_block(slot)

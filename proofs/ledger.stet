@@ -6,6 +6,7 @@ pub spec fn Ledger.is_valid(self, records: [u8]) -> Bool {
   all = view(records)
   tree.is_tree(records, @shape)
     and all.entries.size <= 1 << 32
+    and capacity(records) <= Size.largest()
     and is_laid_out(all, @shape)
     and is_chained(all, @shape, @spares, @vacant)
     and (every entry in all.entries { entry.serial <= @last_serial })
@@ -46,6 +47,24 @@ pub spec fn Ledger.follows(self, records: [u8], earlier: Ledger, before: [u8]) -
     and @heap_id == earlier.heap_id
     and @last_serial >= earlier.last_serial
     and capacity(records) == capacity(before)
+}
+
+// There's one new block, and all the others are as they were.
+pub spec fn Ledger.has_added(
+  self,
+  records: [u8],
+  earlier: Ledger,
+  before: [u8],
+  block: Block,
+) -> Bool {
+  @follows(records, earlier, before)
+    and @holds(records, block)
+    and not earlier.is_past(block)
+    and @block_count == earlier.block_count + 1
+    and @free_frames == earlier.free_frames - block.frames
+    and every other: Block {
+      @holds(records, other) == (other == block or earlier.holds(before, other))
+    }
 }
 
 // No live block has any of these frames.
