@@ -3,7 +3,7 @@
 import ./record { Entry, Slot }
 import ./tree { Shape, View, view }
 
-part proofs/ledger, proofs/changes
+part proofs/ledger, proofs/changes, proofs/joining
 
 // A run of frames in a heap. It's good until the block is cut, rejoined or released, and the heap
 // refuses it from then on. Other heaps always refuse it.
@@ -123,13 +123,51 @@ pub fn Ledger.lowest_hole(self, records: [u8], frames: Size) -> Size? {
 }
 
 // Whether a block is listed twice. It leaves the records as they were.
-pub fn has_repeat(edit records: [u8], blocks: [Block]) -> Bool {
+pub fn Ledger.has_repeat(self, edit records: [u8], blocks: [Block]) -> Bool {
+  proved require @is_valid(records), @holds_all(records, blocks)
+  spec slots = view(old records).entries.size
+  claim never panics
+  claim result == not are_distinct(blocks)
+  claim records == old records
+
+  proof {
+    unfold @is_valid(records)
+    record.starts_unmarked(records)
+  }
+
+  prove every block in blocks { block.slot < slots }
+  prove every j in 0..blocks.size {
+    every i in 0..j {
+      (blocks[i] == blocks[j]) == (blocks[i].slot == blocks[j].slot)
+    }
+  }
+
   var found = false
-  for block in blocks {
+  for done, block in blocks {
+    invariant record.same_but_for_marks(old records, records)
+    invariant every slot in 0..slots {
+      record.has_mark(records, slot) == any i in 0..done { blocks[i].slot == slot }
+    }
+
+    invariant found == not every j in 0..done {
+      every i in 0..j { blocks[i].slot != blocks[j].slot }
+    }
+
     if record.replace_mark(edit records, block.slot, true) { found = true }
   }
 
-  for block in blocks { _ = record.replace_mark(edit records, block.slot, false) }
+  for done, block in blocks {
+    invariant record.same_but_for_marks(old records, records)
+    invariant every slot in 0..slots {
+      if record.has_mark(records, slot) {
+        any i in done..blocks.size { blocks[i].slot == slot }
+      }
+    }
+
+    _ = record.replace_mark(edit records, block.slot, false)
+  }
+
+  proof record.is_restored(old records, records)
   found
 }
 
@@ -137,13 +175,46 @@ pub fn has_repeat(edit records: [u8], blocks: [Block]) -> Bool {
 // follow it in order aren't in the way, since each can slide down before its frames are needed.
 pub fn Ledger.room_in_place(self, records: [u8], pieces: [Block]) -> Size {
   require pieces.size > 0
+  proved require @is_valid(records), @holds_all(records, pieces), are_distinct(pieces)
+  claim never panics
+  claim terminates
+  claim @is_free_but_for(records, pieces, pieces[0].offset, pieces[0].offset + result)
+  claim if result >= total_frames(pieces) { can_gather(pieces, pieces[0].offset) }
+  claim if @are_neighbors(records, pieces) { result >= total_frames(pieces) }
 
-  var next = tree.next(records, @shape, pieces[0].slot)
-  for piece in pieces[1..] {
-    if piece.slot != next { break }
-    next = tree.next(records, @shape, next)
+  spec all = view(records)
+  proof {
+    unfold @is_valid(records)
+    laid_out(all, @shape, pieces[0].slot)
   }
 
+  var next = tree.next(records, @shape, pieces[0].slot)
+  proof {
+    in_order(all, @shape, pieces[0].slot, next)
+    in_bounds(all, @shape, next)
+  }
+
+  spec var count = 1
+  for i in 1..pieces.size {
+    invariant count == i and @shape.has(next) and @is_run(records, pieces, count, next)
+
+    proof {
+      neighbors_are_next(self, records, pieces[i - 1], pieces[i], next)
+      laid_out(all, @shape, pieces[i].slot)
+    }
+
+    if pieces[i].slot != next { break }
+    next = tree.next(records, @shape, next)
+    proof {
+      in_order(all, @shape, pieces[i].slot, next)
+      in_bounds(all, @shape, next)
+    }
+
+    prove total_frames(pieces[..i + 1]) == total_frames(pieces[..i]) + pieces[i].frames
+    spec count += 1
+  }
+
+  proof run_is_room(self, records, pieces, count, next)
   record.get(records, next, :offset) - pieces[0].offset
 }
 
@@ -182,13 +253,59 @@ pub fn Ledger.join(
   frames: Size,
 ) -> Block {
   require pieces.size > 0
+  proved require @is_valid(records), @holds_all(records, pieces), are_distinct(pieces)
+  proved require frames > 0, @is_free_but_for(records, pieces, offset, offset + frames)
+  claim never panics except [out_of_serials]
+  claim terminates
+  claim @follows(records, old self, old records)
+  claim result.offset == offset and result.frames == frames and not (old self).is_past(result)
+  claim every other: Block {
+    @holds(records, other)
+      == (other == result or (not pieces.has(other) and (old self).holds(old records, other)))
+  }
 
-  for piece in pieces[1..] { @release(edit records, piece) }
+  claim @block_count == old @block_count - pieces.size + 1
+  claim @free_frames == old @free_frames + total_frames(pieces) - frames
+
+  for i in 1..pieces.size {
+    invariant @follows(records, old self, old records)
+    invariant every other: Block {
+      @holds(records, other)
+        == ((old self).holds(old records, other) and every j in 1..i { pieces[j] != other })
+    }
+
+    invariant @block_count == old @block_count - (i - 1)
+    invariant @free_frames == old @free_frames + total_frames(pieces[..i]) - pieces[0].frames
+
+    prove total_frames(pieces[..i + 1]) == total_frames(pieces[..i]) + pieces[i].frames
+    @release(edit records, pieces[i])
+  }
+
+  prove every other: Block {
+    @holds(records, other)
+      == (other == pieces[0] or ((old self).holds(old records, other) and not pieces.has(other)))
+  }
+
+  proof {
+    unfold @is_valid(records)
+    unfold (old self).is_valid(old records)
+  }
+
   if offset == pieces[0].offset {
     return @resize(edit records, pieces[0], offset, offset + frames)
   }
 
+  proof is_inside(self, records, pieces[0])
+  prove @block_count <= max_blocks(records) by {
+    unfold is_chained(view(records), @shape, @spares, @vacant)
+  }
+
   @release(edit records, pieces[0])
+  proof {
+    unfold @is_valid(records)
+    is_in_a_hole(self, records, offset, offset + frames)
+  }
+
   @insert_before(edit records, tree.first_from(records, @shape, offset), offset, frames)
 }
 

@@ -80,6 +80,13 @@ pub inline fn set_parent(edit records: [u8], slot: Slot, above: Slot) {
 
 // Sets or clears a scratch flag, and returns what it was. It's clear between calls of the heap.
 pub inline fn replace_mark(edit records: [u8], slot: Slot, is_marked: Bool) -> Bool {
+  proved require slot < entries(records).size
+  claim never panics
+  claim result == has_mark(old records, slot) and same_but_for_marks(old records, records)
+  claim every other in 0..entries(records).size {
+    has_mark(records, other) == if other == slot { is_marked } else { has_mark(old records, other) }
+  }
+
   replace(edit records[start(slot) + mark_at], u8(is_marked)) != 0
 }
 

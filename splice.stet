@@ -231,7 +231,7 @@ pub fn AudioHeap.consolidate(edit self, pieces: [Block]) -> Block fails Refusal 
     return @ledger.join(edit @region[@records_start..], pieces, pieces[0].offset, frames)
   }
 
-  if ledger.has_repeat(edit @region[@records_start..], pieces) { fail :repeated_block }
+  if @ledger.has_repeat(edit @region[@records_start..], pieces) { fail :repeated_block }
   frames = pieces.sum(piece => piece.frames)
   offset = if @ledger.room_in_place(@records(), pieces) >= frames {
     pieces[0].offset

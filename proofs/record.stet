@@ -37,6 +37,20 @@ pub spec fn is_blank(records: [u8]) -> Bool {
   every byte in records { byte == 0 }
 }
 
+pub spec fn has_mark(records: [u8], slot: Int) -> Bool {
+  (records.get(slot * size + mark_at) else 0) != 0
+}
+
+pub spec fn has_no_marks(records: [u8]) -> Bool {
+  every slot in 0..records.size / size { not has_mark(records, slot) }
+}
+
+pub spec fn same_but_for_marks(a: [u8], b: [u8]) -> Bool {
+  a.size == b.size and every i in 0..a.size {
+    a[i] == b[i] or (i % size == mark_at and i / size < a.size / size)
+  }
+}
+
 pub spec fn Entry.end(self) -> Int { @offset + @frames }
 
 pub spec fn Entry.get(self, field: Field) -> Int {
@@ -167,4 +181,22 @@ pub proof fn blank(records: [u8], slot: Int) {
 
   reads(records, slot)
   unfold is_readable(records)
+}
+
+pub proof fn starts_unmarked(records: [u8]) {
+  require is_readable(records)
+  claim has_no_marks(records)
+
+  unfold is_readable(records)
+}
+
+pub proof fn is_restored(before: [u8], after: [u8]) {
+  require same_but_for_marks(before, after), has_no_marks(before), has_no_marks(after)
+  claim after == before
+
+  prove every i in 0..before.size { after[i] == before[i] } by {
+    if i / size < before.size / size {
+      prove not has_mark(before, i / size) and not has_mark(after, i / size)
+    }
+  }
 }
