@@ -9,6 +9,8 @@ import clock
 import ./ledger { Ledger }
 import ./record
 
+part proofs/splice
+
 pub type Block = ledger.Block
 
 // What's left of a block on each side of a cut. A side is none if the cut reached that edge.
@@ -43,11 +45,35 @@ pub unique type AudioHeap {
   ledger: Ledger,
 }
   claim @capacity * @frame_size <= @records_start <= @region.size
+  claim @frame_size > 0 and @ledger.is_valid(@region[@records_start..])
+  claim ledger.capacity(@region[@records_start..]) == @capacity
+  claim ledger.max_blocks(@region[@records_start..]) == @max_blocks
+  // No call brings back a block that has been used up, or takes in another heap's.
+  claim every pub method except [audio] {
+    every block: Block {
+      if (old self).refuses_for_good(block) { @refuses_for_good(block) }
+    }
+  }
 
 // Makes a heap that holds `capacity` frames, in up to `max_blocks` blocks. Each piece that survives
 // a cut is a block, and each block's record takes 64 bytes.
 pub fn AudioHeap.new(capacity: Int, frame_size: Int, max_blocks: Int) -> AudioHeap fails Refusal
     uses Random {
+  claim never panics
+  claim succeeds
+    == (capacity > 0
+      and frame_size > 0
+      and 0 < max_blocks < 1 << 32
+      and capacity * frame_size + (max_blocks + 1) * 64 <= 1 << 48)
+  claim if succeeds {
+    result.capacity == capacity
+      and result.frame_size == frame_size
+      and result.max_blocks == max_blocks
+      and result.free_frames() == capacity
+      and result.block_count() == 0
+      and every block: Block { not result.is_live(block) }
+  }
+
   if capacity < 1 or frame_size < 1 or max_blocks < 1 { fail :bad_size }
   records_size = ledger.records_size(u32.of(max_blocks) else fail :bad_size)
   audio_size = capacity.checked_mul(frame_size) else fail :bad_size
@@ -63,14 +89,39 @@ pub fn AudioHeap.free_frames(self) -> Size { @ledger.free_frames }
 pub fn AudioHeap.block_count(self) -> Size { @ledger.block_count }
 
 // The most frames that are free in a row.
-pub fn AudioHeap.largest_hole(self) -> Size { @ledger.largest_hole(@records()) }
+pub fn AudioHeap.largest_hole(self) -> Size {
+  claim never panics
+  claim result == ledger.widest(@records())
+
+  @ledger.largest_hole(@records())
+}
 
 // Whether a block is one that this heap returned, and hasn't been cut, rejoined or released.
-pub fn AudioHeap.is_live(self, block: Block) -> Bool { @ledger.is_live(@records(), block) }
+pub fn AudioHeap.is_live(self, block: Block) -> Bool {
+  claim never panics
+  claim result == @ledger.holds(@records(), block)
+  claim if result {
+    block.end() <= @capacity and block.end() * @frame_size <= @records_start
+  }
+
+  proof ledger.is_inside(@ledger, @records(), block)
+  @ledger.is_live(@records(), block)
+}
 
 // Returns the block that has the frame at this offset, or else the first one after it. To visit
 // every block, start from 0, and go on from each one's end.
-pub fn AudioHeap.block_from(self, offset: Int) -> Block? { @ledger.first_from(@records(), offset) }
+pub fn AudioHeap.block_from(self, offset: Int) -> Block? {
+  claim never panics
+  claim terminates
+  claim if result is some(found) { @is_live(found) and found.end() > offset }
+  claim every block: Block {
+    if @is_live(block) and block.end() > offset {
+      result is some(found) and found.offset <= block.offset
+    }
+  }
+
+  @ledger.first_from(@records(), offset)
+}
 
 // Returns a block's own bytes, to read or to record into.
 pub fn AudioHeap.audio(self, block: Block) -> edit [u8] fails Refusal {
@@ -82,8 +133,21 @@ pub fn AudioHeap.audio(self, block: Block) -> edit [u8] fails Refusal {
 // they may still hold audio that was freed.
 pub fn AudioHeap.allocate(edit self, frames: Int) -> Block fails Refusal {
   claim never allocates
+  claim never panics except [ledger.out_of_serials]
+  claim terminates
   claim @has_same_audio(old self)
-  claim if succeeds { result.frames == frames } else { identical(self, old self) }
+  claim succeeds
+    == (0 < frames <= (old self).largest_hole() and (old self).block_count() < @max_blocks)
+  claim if fails { identical(self, old self) }
+  claim if succeeds {
+    result.frames == frames
+      and (old self).is_free(result.offset, result.end())
+      and (every from: Size {
+        if (old self).is_free(from, from + frames) { result.offset <= from }
+      })
+      and @has_replaced(old self, [], [result])
+      and @free_frames() == (old self).free_frames() - frames
+  }
 
   if frames < 1 { fail :bad_size }
   if frames > @largest_hole() { fail :no_hole }
@@ -94,12 +158,17 @@ pub fn AudioHeap.allocate(edit self, frames: Int) -> Block fails Refusal {
 // Frees a whole block.
 pub fn AudioHeap.release(edit self, block: Block) fails Refusal {
   claim never allocates
+  claim never panics
+  claim terminates
   claim @has_same_audio(old self)
   claim fails == not (old self).is_live(block)
   claim if fails { identical(self, old self) }
-  claim if succeeds { @free_frames() == (old self).free_frames() + block.frames }
+  claim if succeeds {
+    @has_replaced(old self, [block], []) and @has_freed(old self, block.offset, block.end())
+  }
 
   if not @is_live(block) { fail :stale_block }
+  proof is_alone(self, block)
   @ledger.release(edit @region[@records_start..], block)
 }
 
@@ -108,13 +177,16 @@ pub fn AudioHeap.release(edit self, block: Block) fails Refusal {
 // pieces needs a spare record.
 pub fn AudioHeap.cut(edit self, block: Block, from: Int, to: Int) -> Pieces fails Refusal {
   claim never allocates
+  claim never panics except [ledger.out_of_serials]
+  claim terminates
   claim @has_same_audio(old self)
   claim succeeds == (old self).can_cut(block, from, to)
   claim if fails { identical(self, old self) }
   claim if succeeds {
     spans(result.before, block.offset, block.offset + from)
       and spans(result.after, block.offset + to, block.end())
-      and @free_frames() == (old self).free_frames() + to - from
+      and @has_replaced(old self, [block], listed(result.before) + listed(result.after))
+      and @has_freed(old self, block.offset + from, block.offset + to)
   }
 
   if not @is_live(block) { fail :stale_block }
@@ -124,6 +196,7 @@ pub fn AudioHeap.cut(edit self, block: Block, from: Int, to: Int) -> Pieces fail
   keeps_end = to < block.frames
   if keeps_start and keeps_end and @block_count() >= @max_blocks { fail :records_full }
 
+  proof is_alone(self, block)
   edit records = @region[@records_start..]
   cut_start = block.offset + from
   cut_end = block.offset + to
@@ -143,12 +216,15 @@ pub fn AudioHeap.cut(edit self, block: Block, from: Int, to: Int) -> Pieces fail
 // Makes two blocks of one, and frees nothing. The first has `at` frames, and neither may be empty.
 pub fn AudioHeap.split(edit self, block: Block, at: Int) -> (Block, Block) fails Refusal {
   claim never allocates
+  claim never panics except [ledger.out_of_serials]
+  claim terminates
   claim @has_same_audio(old self)
   claim succeeds == (0 < at < block.frames and (old self).can_cut(block, at, at))
   claim if fails { identical(self, old self) }
   claim if succeeds {
     spans(result.0, block.offset, block.offset + at)
       and spans(result.1, block.offset + at, block.end())
+      and @has_replaced(old self, [block], [result.0, result.1])
       and @free_frames() == (old self).free_frames()
   }
 
@@ -159,13 +235,16 @@ pub fn AudioHeap.split(edit self, block: Block, at: Int) -> (Block, Block) fails
 pub fn AudioHeap.hollow(edit self, block: Block, from: Int, to: Int) -> (Block, Block)
     fails Refusal {
   claim never allocates
+  claim never panics except [ledger.out_of_serials]
+  claim terminates
   claim @has_same_audio(old self)
   claim succeeds == (0 < from and to < block.frames and (old self).can_cut(block, from, to))
   claim if fails { identical(self, old self) }
   claim if succeeds {
     spans(result.0, block.offset, block.offset + from)
       and spans(result.1, block.offset + to, block.end())
-      and @free_frames() == (old self).free_frames() + to - from
+      and @has_replaced(old self, [block], [result.0, result.1])
+      and @has_freed(old self, block.offset + from, block.offset + to)
   }
 
   if not 0 < from <= to < block.frames { fail :out_of_range }
@@ -179,12 +258,15 @@ pub fn AudioHeap.hollow(edit self, block: Block, from: Int, to: Int) -> (Block, 
 // Frees a block's first frames. At least one has to be left.
 pub fn AudioHeap.trim_start(edit self, block: Block, frames: Int) -> Block fails Refusal {
   claim never allocates
+  claim never panics except [ledger.out_of_serials]
+  claim terminates
   claim @has_same_audio(old self)
   claim succeeds == ((old self).is_live(block) and 0 <= frames < block.frames)
   claim if fails { identical(self, old self) }
   claim if succeeds {
     spans(result, block.offset + frames, block.end())
-      and @free_frames() == (old self).free_frames() + frames
+      and @has_replaced(old self, [block], [result])
+      and @has_freed(old self, block.offset, block.offset + frames)
   }
 
   if not 0 <= frames < block.frames { fail :out_of_range }
@@ -194,12 +276,15 @@ pub fn AudioHeap.trim_start(edit self, block: Block, frames: Int) -> Block fails
 // Frees a block's last frames. At least one has to be left.
 pub fn AudioHeap.trim_end(edit self, block: Block, frames: Int) -> Block fails Refusal {
   claim never allocates
+  claim never panics except [ledger.out_of_serials]
+  claim terminates
   claim @has_same_audio(old self)
   claim succeeds == ((old self).is_live(block) and 0 <= frames < block.frames)
   claim if fails { identical(self, old self) }
   claim if succeeds {
     spans(result, block.offset, block.end() - frames)
-      and @free_frames() == (old self).free_frames() + frames
+      and @has_replaced(old self, [block], [result])
+      and @has_freed(old self, block.end() - frames, block.end())
   }
 
   if not 0 <= frames < block.frames { fail :out_of_range }
@@ -272,6 +357,38 @@ spec fn AudioHeap.has_same_audio(self, other: AudioHeap) -> Bool {
   @frame_size == other.frame_size
     and @records_start == other.records_start
     and @region[..@records_start] == other.region[..other.records_start]
+}
+
+// The old blocks are used up, the new ones have never been seen before, and all the others are live
+// just if they were.
+spec fn AudioHeap.has_replaced(self, earlier: AudioHeap, gone: [Block], made: [Block]) -> Bool {
+  (every block: Block {
+    @is_live(block) == (made.has(block) or (earlier.is_live(block) and not gone.has(block)))
+  })
+    and (every block in gone { @refuses_for_good(block) })
+    and (every block in made { not earlier.ledger.is_past(block) })
+    and @block_count() == earlier.block_count() - gone.size + made.size
+}
+
+// No live block has any of these frames, and they're counted as free.
+spec fn AudioHeap.has_freed(self, earlier: AudioHeap, from: Int, to: Int) -> Bool {
+  @is_free(from, to) and @free_frames() == earlier.free_frames() + to - from
+}
+
+// The frames between these offsets are in the heap, and no live block has any of them.
+pub spec fn AudioHeap.is_free(self, from: Int, to: Int) -> Bool {
+  0 <= from <= to <= @capacity and every block: Block {
+    if @is_live(block) { block.end() <= from or to <= block.offset }
+  }
+}
+
+// The block isn't live, and the heap will never give it out.
+pub spec fn AudioHeap.refuses_for_good(self, block: Block) -> Bool {
+  not @is_live(block) and @ledger.is_past(block)
+}
+
+spec fn listed(piece: Block?) -> [Block] {
+  if piece is some(block) { [block] } else { [] }
 }
 
 spec fn AudioHeap.can_cut(self, block: Block, from: Int, to: Int) -> Bool {
