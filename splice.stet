@@ -299,9 +299,31 @@ pub fn AudioHeap.trim_end(edit self, block: Block, frames: Int) -> Block fails R
 // pieces that are adjacent and in order aren't copied at all. Otherwise they're all copied to the
 // lowest hole that holds them.
 pub fn AudioHeap.consolidate(edit self, pieces: [Block]) -> Block fails Refusal {
+  spec total = pieces.sum(piece => piece.frames)
   claim never allocates
-  claim if fails { @has_same_audio(old self) }
-  claim if succeeds { result.frames == pieces.sum(piece => piece.frames) }
+  claim never panics except [ledger.out_of_serials]
+  claim terminates
+  claim if fails { identical(self, old self) }
+  claim if succeeds {
+    (old self).are_pieces(pieces)
+      and result.frames == total
+      and @samples(result) == pieces.flat_map(piece => (old self).samples(piece))
+      and @has_replaced(old self, pieces, [result])
+      and @free_frames() == (old self).free_frames()
+  }
+
+  // No other block is disturbed.
+  claim every block: Block {
+    if (old self).is_live(block) and not pieces.has(block) {
+      @samples(block) == (old self).samples(block)
+    }
+  }
+
+  claim if (old self).are_pieces(pieces) and total <= (old self).largest_hole() { succeeds }
+  claim if (old self).are_pieces(pieces) and (old self).can_close_up(pieces) {
+    succeeds and result.offset == pieces[0].offset
+  }
+
   claim if (old self).can_merge(pieces) {
     succeeds and result.offset == pieces[0].offset and @has_same_audio(old self)
   }
@@ -310,13 +332,22 @@ pub fn AudioHeap.consolidate(edit self, pieces: [Block]) -> Block fails Refusal 
 
   if pieces.is_empty() { fail :bad_size }
   if not pieces.all(piece => @is_live(piece)) { fail :stale_block }
+  prove every piece in pieces { @ledger.is_past(piece) } by { is_alone(self, piece) }
 
   if are_adjacent(pieces) {
+    proof {
+      lie_end_to_end(self, pieces)
+      ledger.pieces_fit(@ledger, @records(), pieces)
+    }
+
     frames = pieces.sum(piece => piece.frames)
     return @ledger.join(edit @region[@records_start..], pieces, pieces[0].offset, frames)
   }
 
   if @ledger.has_repeat(edit @region[@records_start..], pieces) { fail :repeated_block }
+  prove identical(self, old self)
+  proof ledger.pieces_fit(@ledger, @records(), pieces)
+  proof if @can_close_up(pieces) { have_nothing_between(self, pieces) }
   frames = pieces.sum(piece => piece.frames)
   offset = if @ledger.room_in_place(@records(), pieces) >= frames {
     pieces[0].offset
@@ -324,11 +355,18 @@ pub fn AudioHeap.consolidate(edit self, pieces: [Block]) -> Block fails Refusal 
     @ledger.lowest_hole(@records(), frames) else fail :no_hole
   }
 
+  prove @ledger.is_free_but_for(@records(), pieces, offset, offset + frames)
+  prove every i in 0..pieces.size { ledger.total_frames(pieces[..i]) <= frames }
+  prove ledger.can_gather(pieces, offset)
   gather(edit @region[..@records_start], @frame_size, pieces, offset)
+  prove @region[@records_start..] == old @region[@records_start..]
   @ledger.join(edit @region[@records_start..], pieces, offset, frames)
 }
 
 fn are_adjacent(pieces: [Block]) -> Bool {
+  claim never panics
+  claim result == is_one_run(pieces)
+
   for i in 1..pieces.size {
     if pieces[i].offset != pieces[i - 1].end() { return false }
   }
@@ -338,13 +376,51 @@ fn are_adjacent(pieces: [Block]) -> Bool {
 
 // Lays the pieces' audio end to end from this offset. It's the only code that writes any audio.
 fn gather(edit audio: [u8], frame_size: Size, pieces: [Block], offset: Size) {
+  spec end = offset + ledger.total_frames(pieces)
+  proved require frame_size > 0, end * frame_size <= audio.size, ledger.can_gather(pieces, offset)
+  proved require every piece in pieces { piece.end() * frame_size <= audio.size }
+  claim never panics
+  claim bytes_of(audio, frame_size, offset, end)
+    == pieces.flat_map(piece => bytes_of(old audio, frame_size, piece.offset, piece.end()))
+  claim every block: Block {
+    if block.avoids(offset, end) {
+      bytes_of(audio, frame_size, block.offset, block.end())
+        == bytes_of(old audio, frame_size, block.offset, block.end())
+    }
+  }
+
   var to = offset
-  for piece in pieces {
+  for done, piece in pieces {
+    invariant to == offset + ledger.total_frames(pieces[..done]) and offset <= to <= end
+    invariant bytes_of(audio, frame_size, offset, to)
+      == pieces[..done].flat_map(each => bytes_of(old audio, frame_size, each.offset, each.end()))
+    invariant is_same_outside(old audio, audio, offset * frame_size, to * frame_size)
+
+    spec before = audio
+    prove to + piece.frames == offset + ledger.total_frames(pieces[..done + 1]) <= end
+    proof {
+      is_spared(old audio, audio, frame_size, offset, to, piece)
+      scales(frame_size, offset, to)
+      scales(frame_size, to + piece.frames, end)
+    }
+
     if piece.offset != to {
       audio.copy_items(piece.offset * frame_size, to * frame_size, piece.frames * frame_size)
     }
 
+    prove bytes_of(audio, frame_size, offset, to + piece.frames)
+      == bytes_of(before, frame_size, offset, to)
+        + bytes_of(before, frame_size, piece.offset, piece.end())
     to += piece.frames
+  }
+
+  prove every block: Block {
+    if block.avoids(offset, end) {
+      bytes_of(audio, frame_size, block.offset, block.end())
+        == bytes_of(old audio, frame_size, block.offset, block.end())
+    }
+  } by {
+    is_spared(old audio, audio, frame_size, offset, end, block)
   }
 }
 
@@ -399,8 +475,35 @@ spec fn AudioHeap.can_cut(self, block: Block, from: Int, to: Int) -> Bool {
 
 // The pieces are live, and each starts where the one before it ends.
 spec fn AudioHeap.can_merge(self, pieces: [Block]) -> Bool {
-  pieces.size > 0 and (every piece in pieces { @is_live(piece) }) and every i in 1..pieces.size {
+  pieces.size > 0 and (every piece in pieces { @is_live(piece) }) and is_one_run(pieces)
+}
+
+spec fn is_one_run(pieces: [Block]) -> Bool {
+  every i in 1..pieces.size {
     pieces[i].offset == pieces[i - 1].offset + pieces[i - 1].frames
+  }
+}
+
+// There's at least one piece, they're all live, and none is listed twice.
+spec fn AudioHeap.are_pieces(self, pieces: [Block]) -> Bool {
+  pieces.size > 0 and (every piece in pieces { @is_live(piece) }) and ledger.are_distinct(pieces)
+}
+
+// The pieces are in order, with no other block among them.
+spec fn AudioHeap.can_close_up(self, pieces: [Block]) -> Bool {
+  every i in 1..pieces.size { @is_free(pieces[i - 1].end(), pieces[i].offset) }
+}
+
+// The bytes that `audio` lends for a block, if it's live.
+pub spec fn AudioHeap.samples(self, block: Block) -> [u8] {
+  bytes_of(@region[..@records_start], @frame_size, block.offset, block.end())
+}
+
+spec fn bytes_of(audio: [u8], frame_size: Int, from: Int, to: Int) -> [u8] {
+  if 0 <= from * frame_size <= to * frame_size <= audio.size {
+    audio[from * frame_size..to * frame_size]
+  } else {
+    []
   }
 }
 

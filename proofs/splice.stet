@@ -14,3 +14,69 @@ proof fn is_alone(heap: AudioHeap, block: Block) {
 
   ledger.is_inside(heap.ledger, heap.records(), block)
 }
+
+spec fn is_same_outside(before: [u8], after: [u8], from: Int, to: Int) -> Bool {
+  after.size == before.size
+    and every i in 0..before.size { from <= i < to or after[i] == before[i] }
+}
+
+proof fn scales(frame_size: Int, from: Int, to: Int) {
+  require frame_size > 0
+  claim if from <= to { from * frame_size <= to * frame_size }
+}
+
+proof fn is_spared(before: [u8], after: [u8], frame_size: Int, from: Int, to: Int, block: Block) {
+  require frame_size > 0, is_same_outside(before, after, from * frame_size, to * frame_size)
+  claim if block.avoids(from, to) {
+    bytes_of(after, frame_size, block.offset, block.end())
+      == bytes_of(before, frame_size, block.offset, block.end())
+  }
+
+  scales(frame_size, block.end(), from)
+  scales(frame_size, to, block.offset)
+}
+
+// Adjacent pieces are all different, and are already just as a consolidation would leave them.
+proof fn lie_end_to_end(heap: AudioHeap, pieces: [Block]) {
+  require heap.can_merge(pieces)
+
+  spec from = pieces[0].offset
+  spec to = from + ledger.total_frames(pieces)
+
+  decreases pieces.size
+
+  claim to == pieces[pieces.size - 1].end()
+    and every piece in pieces { from <= piece.offset and piece.end() <= to }
+  claim ledger.are_distinct(pieces)
+  claim heap.ledger.is_free_but_for(heap.records(), pieces, from, to)
+  claim bytes_of(heap.region[..heap.records_start], heap.frame_size, from, to)
+    == pieces.flat_map(piece => heap.samples(piece))
+
+  last = pieces[pieces.size - 1]
+  rest = pieces[..pieces.size - 1]
+  prove heap.is_live(last) and pieces == rest + [last]
+  is_alone(heap, last)
+  if pieces.size > 1 { lie_end_to_end(heap, rest) }
+  scales(heap.frame_size, from, last.offset)
+  scales(heap.frame_size, last.offset, last.end())
+}
+
+proof fn is_free_in_ledger(heap: AudioHeap, from: Int, to: Int) {
+  require heap.is_free(from, to)
+  claim heap.ledger.is_free(heap.records(), from, to)
+
+  prove every block: Block {
+    if heap.ledger.holds(heap.records(), block) { block.avoids(from, to) }
+  } by {
+    prove heap.is_live(block) == heap.ledger.holds(heap.records(), block)
+  }
+}
+
+proof fn have_nothing_between(heap: AudioHeap, pieces: [Block]) {
+  require heap.can_close_up(pieces)
+  claim every i in 1..pieces.size {
+    heap.ledger.is_free(heap.records(), pieces[i - 1].end(), pieces[i].offset)
+  } by {
+    is_free_in_ledger(heap, pieces[i - 1].end(), pieces[i].offset)
+  }
+}
