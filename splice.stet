@@ -48,6 +48,12 @@ pub unique type AudioHeap {
   claim @frame_size > 0 and @ledger.is_valid(@region[@records_start..])
   claim ledger.capacity(@region[@records_start..]) == @capacity
   claim ledger.max_blocks(@region[@records_start..]) == @max_blocks
+  claim every pub method except [audio] {
+    @id() == (old self).id()
+      and @capacity == old @capacity
+      and @frame_size == old @frame_size
+      and @max_blocks == old @max_blocks
+  }
   // No call brings back a block that has been used up, or takes in another heap's.
   claim every pub method except [audio] {
     every block: Block {
@@ -94,6 +100,15 @@ pub fn AudioHeap.largest_hole(self) -> Size {
   claim result == ledger.widest(@records())
 
   @ledger.largest_hole(@records())
+}
+
+// So an allocation of any free frames in a row finds a hole.
+pub proof fn free_frames_make_a_hole(heap: AudioHeap, from: Size, to: Int) {
+  require heap.is_free(from, to), from < to
+  claim heap.largest_hole() >= to - from
+
+  is_free_in_ledger(heap, from, to)
+  ledger.is_within_widest(heap.ledger, heap.records(), from, to)
 }
 
 // Whether a block is one that this heap returned, and hasn't been cut, rejoined or released.
@@ -462,6 +477,8 @@ pub spec fn AudioHeap.is_free(self, from: Int, to: Int) -> Bool {
 pub spec fn AudioHeap.refuses_for_good(self, block: Block) -> Bool {
   not @is_live(block) and @ledger.is_past(block)
 }
+
+pub spec fn AudioHeap.id(self) -> Int { @ledger.id() }
 
 spec fn listed(piece: Block?) -> [Block] {
   if piece is some(block) { [block] } else { [] }

@@ -39,7 +39,7 @@ pub spec fn Ledger.is_past(self, block: Block) -> Bool {
   block.heap_id != @heap_id or block.serial <= @last_serial
 }
 
-pub spec fn Ledger.is_foreign(self, block: Block) -> Bool { block.heap_id != @heap_id }
+pub spec fn Ledger.id(self) -> Int { @heap_id }
 
 // It's the same heap's ledger, at the same time or later.
 pub spec fn Ledger.follows(self, records: [u8], earlier: Ledger, before: [u8]) -> Bool {

@@ -1,7 +1,7 @@
 // Steps in the proofs of the heap's claims.
 part of splice
 
-proof fn is_alone(heap: AudioHeap, block: Block) {
+internal proof fn is_alone(heap: AudioHeap, block: Block) {
   require heap.ledger.holds(heap.records(), block)
   claim block.end() <= heap.capacity and heap.ledger.is_past(block)
   claim every other: Block {
@@ -78,5 +78,31 @@ proof fn have_nothing_between(heap: AudioHeap, pieces: [Block]) {
     heap.ledger.is_free(heap.records(), pieces[i - 1].end(), pieces[i].offset)
   } by {
     is_free_in_ledger(heap, pieces[i - 1].end(), pieces[i].offset)
+  }
+}
+
+// A write inside one block's bytes changes nothing else that a caller can see.
+internal proof fn is_written_alone(before: AudioHeap, after: AudioHeap, block: Block) {
+  require before.is_live(block), identical(after.ledger, before.ledger)
+  require after.frame_size == before.frame_size, after.records_start == before.records_start
+  require is_same_outside(
+    before.region,
+    after.region,
+    block.offset * before.frame_size,
+    block.end() * before.frame_size,
+  )
+  claim after.records() == before.records()
+  claim every other: Block {
+    if other != block and before.is_live(other) { after.samples(other) == before.samples(other) }
+  } by {
+    is_alone(before, block)
+    is_spared(
+      before.region[..before.records_start],
+      after.region[..after.records_start],
+      before.frame_size,
+      block.offset,
+      block.end(),
+      other,
+    )
   }
 }
