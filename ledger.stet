@@ -50,12 +50,9 @@ pub fn Ledger.new(edit records: [u8], frames: Size, heap_id: Int) -> Ledger {
 
   prove every slot in 0..view(records).entries.size {
     view(records).entries[slot].serial == no_serial
-  } by {
-    record.blank(records, slot)
   }
 
   ledger = Ledger { heap_id, free_frames: frames, shape: tree.reset(edit records, frames) }
-  proof starts_valid(ledger, records)
   ledger
 }
 
@@ -84,7 +81,6 @@ pub fn Ledger.first_from(self, records: [u8], offset: Int) -> Block? {
     }
   }
 
-  proof unfold @is_valid(records)
   slot = tree.first_from(records, @shape, offset)
   proof laid_out(view(records), @shape, slot)
   prove every block: Block {
@@ -92,7 +88,6 @@ pub fn Ledger.first_from(self, records: [u8], offset: Int) -> Block? {
       slot != tree.end and view(records).entry(slot).offset <= block.offset
     }
   } by {
-    laid_out(view(records), @shape, block.slot)
     in_order(view(records), @shape, slot, block.slot)
   }
 
@@ -232,7 +227,6 @@ pub fn Ledger.allocate(edit self, edit records: [u8], frames: Size) -> Block {
     if (old self).is_free(old records, from, from + frames) { result.offset <= from }
   }
 
-  proof unfold @is_valid(records)
   next = tree.first_fit(records, @shape, frames) else panic("the caller found a hole")
   proof hole_is_free(self, records, next)
   prove every from: Size {
@@ -540,10 +534,7 @@ fn Ledger.read_block(self, records: [u8], slot: Slot) -> Block {
   claim never panics
   claim @holds(records, result) and result.slot == slot
 
-  proof {
-    unfold @is_valid(records)
-    laid_out(view(records), @shape, slot)
-  }
+  proof { unfold @is_valid(records) }
 
   Block {
     offset: record.get(records, slot, :offset),

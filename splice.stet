@@ -107,7 +107,6 @@ pub proof fn free_frames_make_a_hole(heap: AudioHeap, from: Size, to: Int) {
   require heap.is_free(from, to), from < to
   claim heap.largest_hole() >= to - from
 
-  is_free_in_ledger(heap, from, to)
   ledger.is_within_widest(heap.ledger, heap.records(), from, to)
 }
 

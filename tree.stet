@@ -63,12 +63,7 @@ pub fn first_fit(records: [u8], shape: ProofOnly<Shape>, frames: Size) -> Slot? 
     invariant every rank in 0..shape.span(slot).from { tree.entry(shape.slot(rank)).hole < frames }
     decreases max(shape.width(slot), 0)
 
-    proof {
-      linked(tree, shape, slot)
-      ranked(shape, slot)
-      settled(tree, shape, end, tree.child(slot, :left))
-      settled(tree, shape, end, tree.child(slot, :right))
-    }
+    proof { linked(tree, shape, slot) }
 
     prove every rank in shape.span(slot).from..shape.rank(slot) {
       tree.entry(shape.slot(rank)).hole <= tree.below(slot, :left).widest
@@ -99,6 +94,7 @@ pub fn first_from(records: [u8], shape: ProofOnly<Shape>, offset: Int) -> Slot {
   proof linked(tree, shape, end)
   var found = end, slot = record.child(records, end, :left)
   while slot != no_child {
+    // `found` is the best answer so far, and any better one is in the subtree that's left.
     invariant shape.has(found) and (found == end or tree.entry(found).end() > offset)
     invariant if slot == no_child {
       ends_by(tree, shape, shape.rank(found), offset)
@@ -110,10 +106,7 @@ pub fn first_from(records: [u8], shape: ProofOnly<Shape>, offset: Int) -> Slot {
 
     decreases if slot == no_child { 0 } else { max(shape.width(slot), 0) }
 
-    proof {
-      linked(tree, shape, slot)
-      ranked(shape, slot)
-    }
+    proof { linked(tree, shape, slot) }
 
     if record.get(records, slot, :offset) + record.get(records, slot, :frames) > offset {
       found = slot
@@ -134,19 +127,16 @@ pub fn next(records: [u8], shape: ProofOnly<Shape>, block: Slot) -> Slot {
   claim terminates
   claim shape.rank(result) == shape.rank(block) + 1
 
-  proof linked(tree, shape, block)
   right = record.child(records, block, :right)
   if right != no_child { return outermost(records, shape, right, :left) }
 
   var slot = block
-  proof linked(tree, shape, tree.parent(slot))
   while side_of(records, slot) is :right {
     invariant shape.has_block(slot) and shape.span(slot).to == shape.rank(block) + 1
     invariant is_linked_at(tree, shape, slot) and is_linked_at(tree, shape, tree.parent(slot))
     decreases shape.span(slot).from
 
     slot = record.parent(records, slot)
-    proof linked(tree, shape, tree.parent(slot))
   }
 
   record.parent(records, slot)
@@ -310,14 +300,12 @@ fn outermost(records: [u8], shape: ProofOnly<Shape>, top: Slot, side: Side) -> S
   claim shape.span_below(result, side) == Span { from: edge, to: edge }
 
   var slot = top
-  proof linked(tree, shape, slot)
   while record.child(records, slot, side) != no_child {
     invariant shape.has_block(slot) and is_linked_at(tree, shape, slot)
     invariant edge == if side is :left { shape.span(slot).from } else { shape.span(slot).to }
     decreases shape.width(slot)
 
     slot = record.child(records, slot, side)
-    proof linked(tree, shape, slot)
   }
 
   slot
@@ -376,7 +364,6 @@ fn retrace(edit records: [u8], edit shape: ProofOnly<Shape>, changed: Slot) {
   while slot != end {
     invariant is_tree_but_for(records, shape, slot) and shape.has(slot)
     invariant shape.order == old shape.order and shape.ranks == old shape.ranks
-    invariant view(records).entries == view(old records).entries
     invariant keeps_spares(view(old records), view(records), old shape)
     decreases shape.order.size - shape.width(slot)
 
@@ -471,10 +458,7 @@ fn rotate(edit records: [u8], edit shape: ProofOnly<Shape>, slot: Slot, side: Si
     == was.rotated(slot, side)
   claim shape == (old shape).rotated(slot, side, result.top)
 
-  proof {
-    around_rotation(was, shape, slot, side)
-    unfold was.rotated(slot, side)
-  }
+  proof { around_rotation(was, shape, slot, side) }
 
   child = record.child(records, slot, side)
   shape = proof_only(shape.rotated(slot, side, child))

@@ -82,7 +82,6 @@ proof fn around_rotation(tree: View, shape: Shape, slot: Int, side: Side) {
   claim tree.parent(child) == slot and tree.side_of(child) == side
 
   linked(tree, shape, slot)
-  linked(tree, shape, tree.parent(slot))
   linked(tree, shape, tree.child(slot, side))
 }
 
@@ -115,9 +114,6 @@ proof fn rotated_at(tree: View, shape: Shape, slot: Int, side: Side, other: Int)
 proof fn same_order(before: Shape, after: Shape) {
   require before.is_indexed(), after.order == before.order, after.ranks == before.ranks
   claim after.is_indexed()
-
-  unfold before.is_indexed()
-  unfold after.is_indexed()
 }
 
 proof fn rotation_links(tree: View, shape: Shape, slot: Int, side: Side, other: Int) {
@@ -142,7 +138,6 @@ proof fn rotation_links(tree: View, shape: Shape, slot: Int, side: Side, other: 
   rotated_at(tree, shape, slot, side, tree.parent(other))
   rotated_at(tree, shape, slot, side, tree.child(other, :left))
   rotated_at(tree, shape, slot, side, tree.child(other, :right))
-  cases side, other == slot, other == child, other == tree.parent(slot)
 }
 
 proof fn rotation_keeps_order(tree: View, shape: Shape, slot: Int, side: Side) {
@@ -191,7 +186,6 @@ proof fn rotation_notes(tree: View, shape: Shape, slot: Int, side: Side, other: 
   rotated_at(tree, shape, slot, side, other)
   rotated_at(tree, shape, slot, side, tree.parent(slot))
   rotated_at(tree, shape, slot, side, tree.parent(other))
-  cases side, other == slot, other == child
 }
 
 spec fn View.lean_to(self, slot: Int, side: Side) -> Int {
@@ -221,7 +215,6 @@ proof fn summary_settles(tree: View, shape: Shape, slot: Int) {
 
   linked(tree, shape, slot)
   linked(tree, shape, tree.parent(slot))
-  settled(tree, shape, slot, slot)
   prove every other in 0..shape.ranks.size {
     if shape.has(other) { is_linked_at(after, shape, other) }
   } by {
@@ -234,11 +227,6 @@ proof fn summary_settles(tree: View, shape: Shape, slot: Int) {
     linked(tree, shape, other)
     settled(tree, shape, slot, other)
   }
-
-  unfold all_linked(after, shape)
-  unfold is_settled(after, shape, tree.parent(slot))
-  unfold is_settled(tree, shape, slot)
-  unfold is_settled(tree, shape, end)
 }
 
 proof fn one_rotation_settles(tree: View, shape: Shape, slot: Int, tall: Side) {
@@ -251,7 +239,6 @@ proof fn one_rotation_settles(tree: View, shape: Shape, slot: Int, tall: Side) {
   claim is_passed_up(tree, shape, after, reshaped, slot)
 
   parent = tree.parent(slot)
-  linked(tree, shape, slot)
   around_rotation(tree, shape, slot, tall)
   rotation_keeps_order(tree, shape, slot, tall)
   settled(tree, shape, slot, slot)
@@ -301,10 +288,7 @@ proof fn two_rotations_settle(tree: View, shape: Shape, slot: Int, tall: Side) {
     rotation_notes(tree, shape, child, tall.other(), other)
     rotation_notes(straight, halfway, slot, tall, other)
     settled(tree, shape, slot, other)
-    cases other == slot, other == child, other == inner, other == parent
   }
-
-  unfold is_settled(after, reshaped, parent)
 }
 
 // The first of two rotations leaves the record leaning as before, but on its new child's outer
@@ -333,7 +317,6 @@ proof fn straightens(tree: View, shape: Shape, slot: Int, tall: Side) {
   linked(tree, shape, inner)
   around_rotation(tree, shape, slot, tall)
   around_rotation(tree, shape, child, tall.other())
-  around_rotation(tree, shape, child, tall.other())
   rotation_keeps_order(tree, shape, child, tall.other())
   settled(tree, shape, slot, slot)
   settled(tree, shape, slot, child)
@@ -342,5 +325,4 @@ proof fn straightens(tree: View, shape: Shape, slot: Int, tall: Side) {
   rotated_at(tree, shape, child, tall.other(), child)
   rotated_at(tree, shape, child, tall.other(), inner)
   rotated_at(tree, shape, child, tall.other(), tree.parent(slot))
-  cases tall
 }

@@ -16,8 +16,6 @@ proof fn has_a_spare(ledger: Ledger, records: [u8]) {
     and not ledger.shape.has(slot)
     and view(records).entry(slot).serial == no_serial
 
-  unfold ledger.is_valid(records)
-  unfold is_chained(view(records), ledger.shape, ledger.spares, ledger.vacant)
   laid_out(view(records), ledger.shape, slot)
 }
 
@@ -30,7 +28,6 @@ proof fn chain_stays(before: View, was: Ledger, after: View, shape: Shape) {
   claim is_chained(after, shape, was.spares, was.vacant)
 
   unfold is_chained(before, was.shape, was.spares, was.vacant)
-  unfold is_chained(after, shape, was.spares, was.vacant)
 }
 
 proof fn chain_shrinks(before: View, was: Ledger, after: View, now: Ledger) {
@@ -49,7 +46,6 @@ proof fn chain_shrinks(before: View, was: Ledger, after: View, now: Ledger) {
   claim is_chained(after, now.shape, now.spares, now.vacant)
 
   unfold is_chained(before, was.shape, was.spares, was.vacant)
-  unfold is_chained(after, now.shape, now.spares, now.vacant)
 }
 
 proof fn chain_grows(before: View, was: Ledger, after: View, now: Ledger, slot: Int) {
@@ -65,7 +61,6 @@ proof fn chain_grows(before: View, was: Ledger, after: View, now: Ledger, slot: 
   claim is_chained(after, now.shape, now.spares, now.vacant)
 
   unfold is_chained(before, was.shape, was.spares, was.vacant)
-  unfold is_chained(after, now.shape, now.spares, now.vacant)
 }
 
 spec fn Block.entry(self, hole: Int) -> Entry {
@@ -115,11 +110,8 @@ proof fn release_lays_out(
 
   prove every rank in 0..shape.order.size { is_tiled_at(after, shape, rank) } by {
     tiled(before, was, rank - 1)
-    tiled(before, was, rank)
     tiled(before, was, rank + 1)
   }
-
-  unfold is_laid_out(after, shape)
 }
 
 proof fn resize_lays_out(
@@ -149,11 +141,8 @@ proof fn resize_lays_out(
   }
 
   prove every rank in 0..shape.order.size { is_tiled_at(after, shape, rank) } by {
-    tiled(before, was, rank - 1)
     tiled(before, was, rank)
   }
-
-  unfold is_laid_out(after, shape)
 }
 
 // One slot has joined the tree, at this rank.
@@ -189,12 +178,9 @@ proof fn insertion_lays_out(
   }
 
   prove every rank in 0..shape.order.size { is_tiled_at(after, shape, rank) } by {
-    tiled(before, was, rank - 2)
     tiled(before, was, rank - 1)
     tiled(before, was, rank)
   }
-
-  unfold is_laid_out(after, shape)
 }
 
 proof fn division_lays_out(
@@ -217,18 +203,12 @@ proof fn division_lays_out(
 
   claim is_sound(after, shape)
 
-  laid_out(before, was, first.slot)
-  prove every other in 0..after.entries.size { is_owned_at(after, shape, other) } by {
-    laid_out(before, was, other)
-  }
+  prove every other in 0..after.entries.size { is_owned_at(after, shape, other) }
 
   prove every rank in 0..shape.order.size { is_tiled_at(after, shape, rank) } by {
-    tiled(before, was, rank - 2)
     tiled(before, was, rank - 1)
     tiled(before, was, rank)
   }
-
-  unfold is_laid_out(after, shape)
 }
 
 // A block that grows over free frames alone stays short of the next one.
@@ -241,7 +221,6 @@ proof fn stops_at_next(ledger: Ledger, records: [u8], block: Block, to: Int) {
   claim ledger.shape.rank(next) == ledger.shape.rank(block.slot) + 1
   claim to <= view(records).entry(next).offset
 
-  unfold ledger.is_valid(records)
   laid_out(view(records), ledger.shape, block.slot)
   laid_out(view(records), ledger.shape, tree.end)
   tiled(view(records), ledger.shape, ledger.shape.rank(block.slot) + 1)

@@ -36,11 +36,6 @@ pub proof fn pieces_fit(ledger: Ledger, records: [u8], pieces: [Block]) {
   claim 0 < total_frames(pieces) <= capacity(records)
 
   is_inside(ledger, records, pieces[0])
-  prove every piece in pieces {
-    piece.frames == overlap(piece.offset, piece.frames, 0, capacity(records))
-  } by {
-    is_inside(ledger, records, piece)
-  }
 
   prove every j in 0..pieces.size {
     every i in 0..j {
@@ -90,7 +85,6 @@ proof fn run_is_alone(
   }
 
   all = view(records)
-  unfold ledger.is_valid(records)
   in_bounds(all, ledger.shape, block.slot)
   in_bounds(all, ledger.shape, pieces[0].slot)
   in_bounds(all, ledger.shape, next)
@@ -108,7 +102,6 @@ proof fn run_is_room(ledger: Ledger, records: [u8], pieces: [Block], count: Int,
   claim ledger.is_free_but_for(records, pieces, from, to)
   claim if from + total_frames(pieces) <= to { can_gather(pieces, from) }
 
-  unfold ledger.is_valid(records)
   in_bounds(view(records), ledger.shape, pieces[0].slot)
   in_bounds(view(records), ledger.shape, next)
   prove every block: Block {
@@ -120,8 +113,6 @@ proof fn run_is_room(ledger: Ledger, records: [u8], pieces: [Block], count: Int,
   prove every i in count..pieces.size { pieces[i].avoids(from, to) } by {
     run_is_alone(ledger, records, pieces, count, next, pieces[i])
   }
-
-  prove every i in 0..pieces.size { total_frames(pieces[..i]) <= total_frames(pieces) }
 }
 
 proof fn neighbors_are_next(ledger: Ledger, records: [u8], a: Block, b: Block, next: Int) {
@@ -130,7 +121,6 @@ proof fn neighbors_are_next(ledger: Ledger, records: [u8], a: Block, b: Block, n
   claim if ledger.is_free(records, a.end(), b.offset) { b.slot == next }
 
   all = view(records)
-  unfold ledger.is_valid(records)
   in_bounds(all, ledger.shape, a.slot)
   in_bounds(all, ledger.shape, b.slot)
   in_bounds(all, ledger.shape, next)

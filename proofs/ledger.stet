@@ -145,7 +145,6 @@ proof fn laid_out(all: View, shape: Shape, slot: Int) {
   }
 
   tree.ranked(shape, slot)
-  unfold is_laid_out(all, shape)
 }
 
 proof fn tiled(all: View, shape: Shape, rank: Int) {
@@ -270,8 +269,6 @@ proof fn blocks_fit(all: View, shape: Shape) {
     }
   } by {
     in_order(all, shape, i, j)
-    in_bounds(all, shape, i)
-    in_bounds(all, shape, j)
   }
 
   share_a_stretch(all.entries, entry => entry.offset, entry => owned(entry), 0, frames)
@@ -286,7 +283,6 @@ pub proof fn is_inside(ledger: Ledger, records: [u8], block: Block) {
       and ledger.block_count > 0
   }
 
-  unfold ledger.is_valid(records)
   in_bounds(view(records), ledger.shape, block.slot)
   laid_out(view(records), ledger.shape, block.slot)
   laid_out(view(records), ledger.shape, tree.end)
@@ -298,7 +294,6 @@ pub proof fn are_apart(ledger: Ledger, records: [u8], a: Block, b: Block) {
     a == b or a.avoids(b.offset, b.offset + b.frames)
   }
 
-  unfold ledger.is_valid(records)
   laid_out(view(records), ledger.shape, a.slot)
   laid_out(view(records), ledger.shape, b.slot)
   in_order(view(records), ledger.shape, a.slot, b.slot)
@@ -310,7 +305,6 @@ proof fn hole_is_free(ledger: Ledger, records: [u8], slot: Int) {
   spec all = view(records)
   claim ledger.is_free(records, start(all.entry(slot)), all.entry(slot).offset)
 
-  unfold ledger.is_valid(records)
   in_bounds(all, ledger.shape, slot)
   prove every block: Block {
     if ledger.holds(records, block) { block.avoids(start(all.entry(slot)), all.entry(slot).offset) }
@@ -330,7 +324,6 @@ proof fn is_in_a_hole(ledger: Ledger, records: [u8], from: Size, to: Int) {
   spec next = tree.first_from(records, ledger.shape, from)
   claim start(view(records).entry(next)) <= from and to <= view(records).entry(next).offset
 
-  unfold ledger.is_valid(records)
   laid_out(view(records), ledger.shape, next)
   if next != tree.end { prove ledger.read_block(records, next).avoids(from, to) }
 }
@@ -339,7 +332,6 @@ pub proof fn is_within_widest(ledger: Ledger, records: [u8], from: Size, to: Int
   require ledger.is_valid(records), ledger.is_free(records, from, to), from < to
   claim to - from <= widest(records)
 
-  unfold ledger.is_valid(records)
   is_in_a_hole(ledger, records, from, to)
   tree.no_hole_is_wider(records, ledger.shape, tree.first_from(records, ledger.shape, from))
 }
@@ -355,34 +347,9 @@ proof fn is_lowest(ledger: Ledger, records: [u8], next: Int, frames: Int, from: 
 
   claim if ledger.is_free(records, from, from + frames) { start(all.entry(next)) <= from }
 
-  unfold ledger.is_valid(records)
   if ledger.is_free(records, from, from + frames) {
     found = tree.first_from(records, ledger.shape, from)
     is_in_a_hole(ledger, records, from, from + frames)
-    laid_out(all, ledger.shape, found)
-    in_bounds(all, ledger.shape, next)
     in_order(all, ledger.shape, next, found)
   }
-}
-
-proof fn starts_valid(ledger: Ledger, records: [u8]) {
-  spec all = view(records)
-
-  require tree.is_tree(records, ledger.shape),
-    ledger.shape.order == [tree.end],
-    all.entries.size <= 1 << 32
-  require every entry in all.entries { entry.serial == no_serial }
-  require all.entry(tree.end)
-    == Entry { offset: ledger.free_frames, frames: 0, hole: ledger.free_frames, serial: no_serial }
-  require ledger.block_count == 0, ledger.vacant == tree.end, ledger.spares.size == 0
-
-  claim ledger.is_valid(records)
-
-  prove every slot in 0..all.entries.size { ledger.shape.has(slot) == (slot == tree.end) } by {
-    tree.ranked(ledger.shape, slot)
-  }
-
-  unfold is_laid_out(all, ledger.shape)
-  unfold is_chained(all, ledger.shape, ledger.spares, ledger.vacant)
-  unfold ledger.is_valid(records)
 }

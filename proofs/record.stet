@@ -136,8 +136,6 @@ proof fn reads(records: [u8], slot: Int) {
   claim if is_readable(records) { is_readable_at(records, slot) }
 
   unfold entries(records)
-  unfold links(records)
-  unfold is_readable(records)
 }
 
 // A write inside one record leaves all the others as they were.
@@ -159,16 +157,9 @@ proof fn one_changed(before: [u8], after: [u8], slot: Int) {
         and links_at(after, other) == links_at(before, other)
         and is_readable_at(after, other)
     }
-  } by {
-    reads(before, other)
   }
 
   reads(before, slot)
-  unfold entries(before)
-  unfold entries(after)
-  unfold links(before)
-  unfold links(after)
-  unfold is_readable(after)
 }
 
 pub proof fn blank(records: [u8], slot: Int) {
@@ -178,9 +169,6 @@ pub proof fn blank(records: [u8], slot: Int) {
   claim is_readable(records)
   claim entries(records)[slot] == Entry { offset: 0, frames: 0, hole: 0, serial: 0 }
   claim links(records)[slot] == Links { parent: 0, left: nothing, right: nothing }
-
-  reads(records, slot)
-  unfold is_readable(records)
 }
 
 pub proof fn starts_unmarked(records: [u8]) {

@@ -116,7 +116,6 @@ proof fn insertion_links(
   inserted_at(shape, slot, at, tree.parent(other))
   inserted_at(shape, slot, at, tree.child(other, :left))
   inserted_at(shape, slot, at, tree.child(other, :right))
-  cases side, other == slot, other == parent
 }
 
 proof fn insertion(tree: View, shape: Shape, slot: Int, parent: Int, side: Side, at: Int) {
@@ -131,13 +130,10 @@ proof fn insertion(tree: View, shape: Shape, slot: Int, parent: Int, side: Side,
 
   prove every other in 0..shape.ranks.size {
     grown.has(other) == (other == slot or shape.has(other))
-  } by {
-    inserted_at(shape, slot, at, other)
   }
 
   prove every rank in 0..grown.order.size { grown.rank(grown.slot(rank)) == rank } by {
     ordered(shape, rank)
-    ordered(shape, rank - 1)
     inserted_at(shape, slot, at, grown.slot(rank))
   }
 
@@ -147,7 +143,6 @@ proof fn insertion(tree: View, shape: Shape, slot: Int, parent: Int, side: Side,
     }
   } by {
     ranked(shape, other)
-    inserted_at(shape, slot, at, other)
   }
 
   prove every other in 0..shape.ranks.size {
@@ -165,9 +160,6 @@ proof fn insertion(tree: View, shape: Shape, slot: Int, parent: Int, side: Side,
   }
 
   inserted_at(shape, slot, at, end)
-  unfold grown.is_indexed()
-  unfold all_linked(after, grown)
-  unfold is_settled(after, grown, parent)
 }
 
 // A record leaves. The spans that had it shrink, and later ones move down.
@@ -230,7 +222,6 @@ proof fn bypass_links(tree: View, shape: Shape, slot: Int, side: Side, other: In
   removed_at(shape, slot, tree.parent(other))
   removed_at(shape, slot, tree.child(other, :left))
   removed_at(shape, slot, tree.child(other, :right))
-  cases side, other == tree.parent(slot), other == tree.child(slot, side)
 }
 
 proof fn bypassing(tree: View, shape: Shape, slot: Int, side: Side) {
@@ -246,13 +237,10 @@ proof fn bypassing(tree: View, shape: Shape, slot: Int, side: Side) {
   ranked(shape, slot)
   prove every other in 0..shape.ranks.size {
     shrunk.has(other) == (other != slot and shape.has(other))
-  } by {
-    removed_at(shape, slot, other)
   }
 
   prove every rank in 0..shrunk.order.size { shrunk.rank(shrunk.slot(rank)) == rank } by {
     ordered(shape, rank)
-    ordered(shape, rank + 1)
     removed_at(shape, slot, shrunk.slot(rank))
   }
 
@@ -260,9 +248,6 @@ proof fn bypassing(tree: View, shape: Shape, slot: Int, side: Side) {
     if shrunk.has(other) {
       shrunk.rank(other) < shrunk.order.size and shrunk.slot(shrunk.rank(other)) == other
     }
-  } by {
-    ranked(shape, other)
-    removed_at(shape, slot, other)
   }
 
   prove every other in 0..shape.ranks.size {
@@ -277,15 +262,11 @@ proof fn bypassing(tree: View, shape: Shape, slot: Int, side: Side) {
     linked(tree, shape, slot)
     linked(tree, shape, tree.parent(slot))
     linked(tree, shape, other)
-    settled(tree, shape, end, slot)
     settled(tree, shape, end, other)
   }
 
   removed_at(shape, slot, end)
   ranked(shape, end)
-  unfold shrunk.is_indexed()
-  unfold all_linked(after, shrunk)
-  unfold is_settled(after, shrunk, tree.parent(slot))
 }
 
 // A record that's out of the tree takes another's rank and span.
@@ -376,14 +357,6 @@ proof fn inheritance(tree: View, shape: Shape, slot: Int, heir: Int) {
   }
 
   prove every other in 0..shape.ranks.size {
-    if passed.has(other) {
-      passed.rank(other) < passed.order.size and passed.slot(passed.rank(other)) == other
-    }
-  } by {
-    ranked(shape, other)
-  }
-
-  prove every other in 0..shape.ranks.size {
     if passed.has(other) { is_linked_at(after, passed, other) }
   } by {
     inheritance_keeps(tree, shape, slot, heir, other)
@@ -396,7 +369,4 @@ proof fn inheritance(tree: View, shape: Shape, slot: Int, heir: Int) {
   }
 
   ranked(shape, end)
-  unfold passed.is_indexed()
-  unfold all_linked(after, passed)
-  unfold is_settled(after, passed, tree.parent(slot))
 }

@@ -96,13 +96,5 @@ internal proof fn is_written_alone(before: AudioHeap, after: AudioHeap, block: B
     if other != block and before.is_live(other) { after.samples(other) == before.samples(other) }
   } by {
     is_alone(before, block)
-    is_spared(
-      before.region[..before.records_start],
-      after.region[..after.records_start],
-      before.frame_size,
-      block.offset,
-      block.end(),
-      other,
-    )
   }
 }

@@ -217,10 +217,6 @@ proof fn within_widest(tree: View, shape: Shape, slot: Int, side: Side, rank: In
   claim tree.entry(shape.slot(rank)).hole <= tree.below(slot, side).widest
 
   child = tree.child(slot, side)
-  linked(tree, shape, slot)
-  linked(tree, shape, child)
-  settled(tree, shape, end, child)
-  ranked(shape, child)
   if rank < shape.rank(child) { within_widest(tree, shape, child, :left, rank) }
   if rank > shape.rank(child) { within_widest(tree, shape, child, :right, rank) }
 }
@@ -229,8 +225,6 @@ pub proof fn no_hole_is_wider(records: [u8], shape: Shape, slot: Int) {
   require is_tree(records, shape), shape.has(slot)
   claim view(records).entry(slot).hole <= view(records).widest()
 
-  ranked(shape, slot)
-  ranked(shape, end)
   if slot != end {
     within_widest(view(records), shape, end, :left, shape.rank(slot))
   }
@@ -315,9 +309,6 @@ pub proof fn survives_edits(before: View, after: View, shape: Shape, changed: In
     linked(before, shape, slot)
     settled(before, shape, end, slot)
   }
-
-  unfold all_linked(after, shape)
-  unfold is_settled(after, shape, changed)
 }
 
 proof fn only_the_end_is_a_tree(tree: View) {
@@ -326,8 +317,4 @@ proof fn only_the_end_is_a_tree(tree: View) {
 
   spec shape = only_the_end(tree.links.size)
   claim is_linked(tree, shape) and is_settled(tree, shape, end)
-
-  unfold shape.is_indexed()
-  unfold all_linked(tree, shape)
-  unfold is_settled(tree, shape, end)
 }
