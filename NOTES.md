@@ -9,6 +9,10 @@
 - **Should freed audio be erased?** Here it isn't, so that a cut takes the same time however long the
   stretch is. An off-the-record remark stays in memory until it's recorded over, and a new block may
   start out holding it.
+- **Is it all right that importers have to grant `Random`?** Two heaps that have had the same calls
+  are alike in every byte, so only something from outside can tell their blocks apart. Here each heap
+  draws a random id. Having callers name their heaps would need no grant, but a repeated name would
+  let one heap's block free another's take.
 
 ## Rules that must always hold
 1. The audio that I keep stays at the same offsets, with the same values, through every cut. A cut
