@@ -111,10 +111,19 @@ pub fn Ledger.lowest_hole(self, records: [u8], frames: Size) -> Size? {
   claim cost.steps() <= tree.longest_walk
   claim (result is none) == (widest(records) < frames)
   claim if result is some(offset) { @is_free(records, offset, offset + frames) }
+  claim every from: Size {
+    if @is_free(records, from, from + frames) and result is some(offset) { offset <= from }
+  }
 
   proof unfold @is_valid(records)
   next = try tree.first_fit(records, @shape, frames)
   proof hole_is_free(self, records, next)
+  prove every from: Size {
+    if @is_free(records, from, from + frames) { start(view(records).entry(next)) <= from }
+  } by {
+    is_lowest(self, records, next, frames, from)
+  }
+
   hole_start(records, next)
 }
 
@@ -177,6 +186,9 @@ pub fn Ledger.room_in_place(self, records: [u8], pieces: [Block]) -> Size {
   claim @is_free_but_for(records, pieces, pieces[0].offset, pieces[0].offset + result)
   claim if result >= total_frames(pieces) { can_gather(pieces, pieces[0].offset) }
   claim if @are_neighbors(records, pieces) { result >= total_frames(pieces) }
+  claim every leading in 1..=pieces.size {
+    if @has_room_behind(records, pieces, leading) { result >= total_frames(pieces) }
+  }
 
   spec all = view(records)
   proof {
@@ -212,6 +224,14 @@ pub fn Ledger.room_in_place(self, records: [u8], pieces: [Block]) -> Size {
   }
 
   proof run_is_room(self, records, pieces, count, next)
+  prove every leading in 1..=pieces.size {
+    if @has_room_behind(records, pieces, leading) {
+      all.entry(next).offset >= pieces[0].offset + total_frames(pieces)
+    }
+  } by {
+    run_reaches(self, records, pieces, count, next, leading)
+  }
+
   record.get(records, next, :offset) - pieces[0].offset
 }
 

@@ -160,10 +160,7 @@ pub fn AudioHeap.allocate(edit self, frames: Int) -> Block fails Refusal {
   claim if fails { identical(self, old self) }
   claim if succeeds {
     result.frames == frames
-      and (old self).is_free(result.offset, result.end())
-      and (every from: Size {
-        if (old self).is_free(from, from + frames) { result.offset <= from }
-      })
+      and (old self).is_lowest_free(result.offset, frames)
       and @has_replaced(old self, [], [result])
       and @free_frames() == (old self).free_frames() - frames
   }
@@ -343,6 +340,16 @@ pub fn AudioHeap.consolidate(edit self, pieces: [Block]) -> Block fails Refusal 
     succeeds and result.offset == pieces[0].offset
   }
 
+  claim every leading in 1..=pieces.size {
+    if (old self).are_pieces(pieces) and (old self).has_room_behind(pieces, leading) {
+      succeeds and result.offset == pieces[0].offset
+    }
+  }
+
+  claim if succeeds {
+    result.offset == pieces[0].offset or (old self).is_lowest_free(result.offset, total)
+  }
+
   claim if (old self).can_merge(pieces) {
     succeeds and result.offset == pieces[0].offset and @has_same_audio(old self)
   }
@@ -368,6 +375,12 @@ pub fn AudioHeap.consolidate(edit self, pieces: [Block]) -> Block fails Refusal 
   prove identical(self, old self)
   proof ledger.pieces_fit(@ledger, @records(), pieces)
   proof if @can_close_up(pieces) { have_nothing_between(self, pieces) }
+  prove every leading in 1..=pieces.size {
+    if @has_room_behind(pieces, leading) { @ledger.has_room_behind(@records(), pieces, leading) }
+  } by {
+    has_room_in_ledger(self, pieces, leading)
+  }
+
   frames = pieces.sum(piece => piece.frames)
   offset = if @ledger.room_in_place(@records(), pieces) >= frames {
     pieces[0].offset
@@ -375,6 +388,7 @@ pub fn AudioHeap.consolidate(edit self, pieces: [Block]) -> Block fails Refusal 
     @ledger.lowest_hole(@records(), frames) else fail :no_hole
   }
 
+  proof if offset != pieces[0].offset { is_lowest_in_heap(self, offset, frames) }
   prove @ledger.is_free_but_for(@records(), pieces, offset, offset + frames)
   prove every i in 0..pieces.size { ledger.total_frames(pieces[..i]) <= frames }
   prove ledger.can_gather(pieces, offset)
@@ -478,6 +492,13 @@ pub spec fn AudioHeap.is_free(self, from: Int, to: Int) -> Bool {
   }
 }
 
+// This many frames are free from this offset on, and from no lower one.
+spec fn AudioHeap.is_lowest_free(self, offset: Int, frames: Int) -> Bool {
+  @is_free(offset, offset + frames) and every from: Size {
+    if @is_free(from, from + frames) { offset <= from }
+  }
+}
+
 // The block isn't live, and the heap will never give it out.
 pub spec fn AudioHeap.refuses_for_good(self, block: Block) -> Bool {
   not @is_live(block) and @ledger.is_past(block)
@@ -514,6 +535,14 @@ spec fn AudioHeap.are_pieces(self, pieces: [Block]) -> Bool {
 // The pieces are in order, with no other block among them.
 spec fn AudioHeap.can_close_up(self, pieces: [Block]) -> Bool {
   every i in 1..pieces.size { @is_free(pieces[i - 1].end(), pieces[i].offset) }
+}
+
+// Once the leading pieces are closed up, the others fit in the free frames behind them.
+spec fn AudioHeap.has_room_behind(self, pieces: [Block], leading: Int) -> Bool {
+  if not 0 < leading <= pieces.size { return false }
+  from = pieces[leading - 1].end()
+  to = pieces[0].offset + pieces.sum(piece => piece.frames)
+  @can_close_up(pieces[..leading]) and (to <= from or @is_free(from, to))
 }
 
 // The bytes that `audio` lends for a block, if it's live.

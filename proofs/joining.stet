@@ -23,6 +23,13 @@ pub spec fn Ledger.are_neighbors(self, records: [u8], pieces: [Block]) -> Bool {
   every i in 1..pieces.size { @is_free(records, pieces[i - 1].end(), pieces[i].offset) }
 }
 
+// The leading pieces are neighbors, and any more frames that all the pieces need are free.
+pub spec fn Ledger.has_room_behind(self, records: [u8], pieces: [Block], leading: Int) -> Bool {
+  0 < leading <= pieces.size
+    and @are_neighbors(records, pieces[..leading])
+    and @can_reach(records, pieces[leading - 1], pieces[0].offset + total_frames(pieces))
+}
+
 // If the pieces are laid end to end from this offset, one at a time, none is written over too soon.
 pub spec fn can_gather(pieces: [Block], offset: Int) -> Bool {
   every i in 0..pieces.size { pieces[i].avoids(offset, offset + total_frames(pieces[..i])) }
@@ -112,6 +119,45 @@ proof fn run_is_room(ledger: Ledger, records: [u8], pieces: [Block], count: Int,
 
   prove every i in count..pieces.size { pieces[i].avoids(from, to) } by {
     run_is_alone(ledger, records, pieces, count, next, pieces[i])
+  }
+}
+
+// A run that goes on as long as it can takes in the leading pieces, and the free frames after them.
+proof fn run_reaches(
+  ledger: Ledger,
+  records: [u8],
+  pieces: [Block],
+  count: Int,
+  next: Int,
+  leading: Int,
+) {
+  require ledger.is_valid(records), ledger.holds_all(records, pieces)
+  require ledger.is_run(records, pieces, count, next)
+  require count == pieces.size or pieces[count].slot != next
+
+  spec to = pieces[0].offset + total_frames(pieces)
+  claim if ledger.has_room_behind(records, pieces, leading) {
+    to <= view(records).entry(next).offset
+  }
+
+  if ledger.has_room_behind(records, pieces, leading) {
+    all = view(records)
+    last = pieces[leading - 1]
+    laid_out(all, ledger.shape, pieces[0].slot)
+    if count < leading {
+      prove ledger.is_free(
+        records,
+        pieces[..leading][count - 1].end(),
+        pieces[..leading][count].offset,
+      )
+      neighbors_are_next(ledger, records, pieces[count - 1], pieces[count], next)
+    }
+
+    prove leading <= count
+    stops_at_next(ledger, records, last, to)
+    in_bounds(all, ledger.shape, next)
+    in_bounds(all, ledger.shape, ledger.shape.slot(ledger.shape.rank(last.slot) + 1))
+    in_order(all, ledger.shape, ledger.shape.slot(ledger.shape.rank(last.slot) + 1), next)
   }
 }
 

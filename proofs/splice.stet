@@ -81,6 +81,34 @@ proof fn have_nothing_between(heap: AudioHeap, pieces: [Block]) {
   }
 }
 
+proof fn has_room_in_ledger(heap: AudioHeap, pieces: [Block], leading: Int) {
+  claim if heap.has_room_behind(pieces, leading) {
+    heap.ledger.has_room_behind(heap.records(), pieces, leading)
+  }
+
+  if heap.has_room_behind(pieces, leading) {
+    from = pieces[leading - 1].end()
+    to = pieces[0].offset + ledger.total_frames(pieces)
+    have_nothing_between(heap, pieces[..leading])
+    if from < to { is_free_in_ledger(heap, from, to) }
+  }
+}
+
+proof fn is_lowest_in_heap(heap: AudioHeap, offset: Int, frames: Int) {
+  require heap.ledger.is_free(heap.records(), offset, offset + frames)
+  require every from: Size {
+    if heap.ledger.is_free(heap.records(), from, from + frames) { offset <= from }
+  }
+
+  claim heap.is_lowest_free(offset, frames)
+
+  prove every from: Size {
+    if heap.is_free(from, from + frames) { offset <= from }
+  } by {
+    if heap.is_free(from, from + frames) { is_free_in_ledger(heap, from, from + frames) }
+  }
+}
+
 // A write inside one block's bytes changes nothing else that a caller can see.
 internal proof fn is_written_alone(before: AudioHeap, after: AudioHeap, block: Block) {
   require before.is_live(block), identical(after.ledger, before.ledger)
