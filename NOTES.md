@@ -34,5 +34,7 @@
   is refused with `:repeated_block`.
 - Any live blocks can be consolidated, even if they come from different takes.
 - An allocation that has neither a hole nor a record is refused with `:no_hole`.
+- If a block is stale and the positions are out of range too, `cut` says `:stale_block`, while
+  `hollow`, `split` and the trims say `:out_of_range`.
 - A heap has fewer than 2^32 blocks, and its region has at most 2^48 bytes. Its sizes are fixed when
   it's made.

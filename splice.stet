@@ -76,6 +76,7 @@ pub fn AudioHeap.new(capacity: Int, frame_size: Int, max_blocks: Int) -> AudioHe
       and frame_size > 0
       and 0 < max_blocks < 1 << 32
       and capacity * frame_size + (max_blocks + 1) * 64 <= 1 << 48)
+  claim if fails { fails :bad_size }
   claim if succeeds {
     result.capacity == capacity
       and result.frame_size == frame_size
@@ -158,6 +159,14 @@ pub fn AudioHeap.allocate(edit self, frames: Int) -> Block fails Refusal {
   claim succeeds
     == (0 < frames <= (old self).largest_hole() and (old self).block_count() < @max_blocks)
   claim if fails { identical(self, old self) }
+  claim if frames < 1 {
+    fails :bad_size
+  } else if frames > (old self).largest_hole() {
+    fails :no_hole
+  } else {
+    succeeds or fails :records_full
+  }
+
   claim if succeeds {
     result.frames == frames
       and (old self).is_lowest_free(result.offset, frames)
@@ -179,6 +188,7 @@ pub fn AudioHeap.release(edit self, block: Block) fails Refusal {
   claim @has_same_audio(old self)
   claim fails == not (old self).is_live(block)
   claim if fails { identical(self, old self) }
+  claim if fails { fails :stale_block }
   claim if succeeds {
     @has_replaced(old self, [block], []) and @has_freed(old self, block.offset, block.end())
   }
@@ -198,6 +208,10 @@ pub fn AudioHeap.cut(edit self, block: Block, from: Int, to: Int) -> Pieces fail
   claim @has_same_audio(old self)
   claim succeeds == (old self).can_cut(block, from, to)
   claim if fails { identical(self, old self) }
+  claim if fails refusal {
+    (old self).is_true_of_cut(refusal, block, 0 <= from <= to <= block.frames)
+  }
+
   claim if succeeds {
     spans(result.before, block.offset, block.offset + from)
       and spans(result.after, block.offset + to, block.end())
@@ -237,6 +251,10 @@ pub fn AudioHeap.split(edit self, block: Block, at: Int) -> (Block, Block) fails
   claim @has_same_audio(old self)
   claim succeeds == (0 < at < block.frames and (old self).can_cut(block, at, at))
   claim if fails { identical(self, old self) }
+  claim if fails refusal {
+    (old self).is_true_of_cut(refusal, block, 0 < at < block.frames)
+  }
+
   claim if succeeds {
     spans(result.0, block.offset, block.offset + at)
       and spans(result.1, block.offset + at, block.end())
@@ -256,6 +274,10 @@ pub fn AudioHeap.hollow(edit self, block: Block, from: Int, to: Int) -> (Block, 
   claim @has_same_audio(old self)
   claim succeeds == (0 < from and to < block.frames and (old self).can_cut(block, from, to))
   claim if fails { identical(self, old self) }
+  claim if fails refusal {
+    (old self).is_true_of_cut(refusal, block, 0 < from <= to < block.frames)
+  }
+
   claim if succeeds {
     spans(result.0, block.offset, block.offset + from)
       and spans(result.1, block.offset + to, block.end())
@@ -279,6 +301,10 @@ pub fn AudioHeap.trim_start(edit self, block: Block, frames: Int) -> Block fails
   claim @has_same_audio(old self)
   claim succeeds == ((old self).is_live(block) and 0 <= frames < block.frames)
   claim if fails { identical(self, old self) }
+  claim if fails refusal {
+    (old self).is_true_of_cut(refusal, block, 0 <= frames < block.frames)
+  }
+
   claim if succeeds {
     spans(result, block.offset + frames, block.end())
       and @has_replaced(old self, [block], [result])
@@ -297,6 +323,10 @@ pub fn AudioHeap.trim_end(edit self, block: Block, frames: Int) -> Block fails R
   claim @has_same_audio(old self)
   claim succeeds == ((old self).is_live(block) and 0 <= frames < block.frames)
   claim if fails { identical(self, old self) }
+  claim if fails refusal {
+    (old self).is_true_of_cut(refusal, block, 0 <= frames < block.frames)
+  }
+
   claim if succeeds {
     spans(result, block.offset, block.end() - frames)
       and @has_replaced(old self, [block], [result])
@@ -320,6 +350,7 @@ pub fn AudioHeap.consolidate(edit self, pieces: [Block]) -> Block fails Refusal 
   claim never panics except [ledger.out_of_serials]
   claim terminates
   claim if fails { identical(self, old self) }
+  claim if fails refusal { (old self).is_true_of_join(refusal, pieces) }
   claim if succeeds {
     (old self).are_pieces(pieces)
       and result.frames == total
@@ -514,6 +545,27 @@ spec fn AudioHeap.can_cut(self, block: Block, from: Int, to: Int) -> Bool {
   @is_live(block)
     and 0 <= from <= to <= block.frames
     and (from == 0 or to == block.frames or @block_count() < @max_blocks)
+}
+
+// What a refusal says about a cut is true, and a spare record is only blamed if one would help.
+spec fn AudioHeap.is_true_of_cut(self, refusal: Refusal, block: Block, is_in_range: Bool) -> Bool {
+  match refusal {
+    :stale_block => not @is_live(block)
+    :out_of_range => not is_in_range
+    :records_full => @is_live(block) and is_in_range and @block_count() == @max_blocks
+    else => false
+  }
+}
+
+// What a refusal says about a consolidation is true.
+spec fn AudioHeap.is_true_of_join(self, refusal: Refusal, pieces: [Block]) -> Bool {
+  match refusal {
+    :bad_size => pieces.is_empty()
+    :stale_block => any piece in pieces { not @is_live(piece) }
+    :repeated_block => not ledger.are_distinct(pieces)
+    :no_hole => @are_pieces(pieces) and pieces.sum(piece => piece.frames) > @largest_hole()
+    else => false
+  }
 }
 
 // The pieces are live, and each starts where the one before it ends.
