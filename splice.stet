@@ -78,6 +78,10 @@ pub fn AudioHeap.new(capacity: Int, frame_size: Int, max_blocks: Int) -> AudioHe
       and capacity * frame_size + (max_blocks + 1) * 64 <= 1 << 48)
   claim if fails { fails :bad_size }
   claim if succeeds {
+    last clock.random_id((1 << 63) - 1) returned id and result.id() == id
+  }
+
+  claim if succeeds {
     result.capacity == capacity
       and result.frame_size == frame_size
       and result.max_blocks == max_blocks
