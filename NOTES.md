@@ -2,8 +2,13 @@
 
 ## Open questions
 - **What is a "suitable hole"?** SPEC.md doesn't say. Any one hole that holds all the pieces is. So
-  is the space where the pieces already lie, if they can be closed up behind the first one.
-  Otherwise a take that filled most of the heap could never be rejoined.
+  is the space behind the first piece, once those that come next both in the list and in the heap
+  are closed up. Otherwise a take that filled most of the heap could never be rejoined.
+- **Should a short piece from elsewhere go into a take without moving the take?** Here it only does
+  at the end. A bleep that just fits a hollow, or a jingle that just fits a trimmed start, has the
+  whole take copied to a hole, or is refused with `:no_hole`. The bleep can be done in two calls
+  (README.md). Filling the holes between and before the pieces would accept both, but would change
+  where some results go.
 - **Can one heap hold takes in different formats?** Here it can't: a heap has one frame size, and
   every position counts frames, so nobody can ask for part of one.
 - **Should freed audio be erased?** Here it isn't, so that a cut takes the same time however long the

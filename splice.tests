@@ -209,6 +209,18 @@ test "a piece from elsewhere is copied in behind the first, if it fits" {
   expect heap.layout() == [(1, 4)] and heap.audio(joined) == [2, 3, 4, 5, 6, 7, 0, 1]
 }
 
+test "a retake that fits a hollow takes two calls, if no hole holds the whole take" {
+  var heap = numbered_heap(5, 3)
+  whole = heap.allocate(4)
+  retake = heap.allocate(1)
+  (before, after) = heap.hollow(whole, 1, 2)
+  expect heap.consolidate([before, retake, after]) fails :no_hole
+
+  patched = heap.consolidate([before, retake])
+  joined = heap.consolidate([patched, after])
+  expect heap.layout() == [(0, 4)] and heap.audio(joined) == [0, 1, 8, 9, 4, 5, 6, 7]
+}
+
 test "pieces with another block between them move to a hole" {
   var heap = numbered_heap(7, 3)
   (before, after) = heap.hollow(heap.allocate(4), 1, 2)
