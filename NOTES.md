@@ -14,6 +14,10 @@
 - **Should freed audio be erased?** Here it isn't, so that a cut takes the same time however long the
   stretch is. An off-the-record remark stays in memory until it's recorded over, and a new block may
   start out holding it.
+- **Should a new heap take all of its memory at once?** Here it doesn't, so making one is instant,
+  and frames that are never used cost nothing. But heaps that together exceed the machine's memory
+  can all be made, and then the program runs out during a recording. Writing to every page in
+  `AudioHeap.new` would move that to the start, and take time in proportion to the heap.
 - **Is it all right that importers have to grant `Random`?** Two heaps that have had the same calls
   are alike in every byte, so only something from outside can tell their blocks apart. Here each heap
   draws a random id. Having callers name their heaps would need no grant, but a repeated name would
