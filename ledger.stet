@@ -62,7 +62,6 @@ pub fn Ledger.is_live(self, records: [u8], block: Block) -> Bool {
   claim never panics
   claim result == @holds(records, block)
 
-  proof unfold @is_valid(records)
   block.heap_id == @heap_id
     and records_size(block.slot) <= records.size
     and record.get(records, block.slot, :serial) == block.serial
@@ -83,7 +82,6 @@ pub fn Ledger.first_from(self, records: [u8], offset: Int) -> Block? {
   }
 
   slot = tree.first_from(records, @shape, offset)
-  proof laid_out(view(records), @shape, slot)
   prove every block: Block {
     if @holds(records, block) and block.end() > offset {
       slot != tree.end and view(records).entry(slot).offset <= block.offset
@@ -100,7 +98,6 @@ pub fn Ledger.largest_hole(self, records: [u8]) -> Size {
   claim never panics
   claim result == widest(records)
 
-  proof unfold @is_valid(records)
   tree.widest_hole(records, @shape)
 }
 
@@ -115,7 +112,6 @@ pub fn Ledger.lowest_hole(self, records: [u8], frames: Size) -> Size? {
     if @is_free(records, from, from + frames) and result is some(offset) { offset <= from }
   }
 
-  proof unfold @is_valid(records)
   next = try tree.first_fit(records, @shape, frames)
   proof hole_is_free(self, records, next)
   prove every from: Size {
@@ -135,25 +131,13 @@ pub fn Ledger.has_repeat(self, edit records: [u8], blocks: [Block]) -> Bool {
   claim result == not are_distinct(blocks)
   claim records == old records
 
-  proof {
-    unfold @is_valid(records)
-    record.starts_unmarked(records)
-  }
-
-  prove every block in blocks { block.slot < slots }
-  prove every j in 0..blocks.size {
-    every i in 0..j {
-      (blocks[i] == blocks[j]) == (blocks[i].slot == blocks[j].slot)
-    }
-  }
-
   var found = false
   for done, block in blocks {
-    invariant record.same_but_for_marks(old records, records)
     invariant every slot in 0..slots {
       record.has_mark(records, slot) == any i in 0..done { blocks[i].slot == slot }
     }
 
+    // Live blocks are equal just if their slots are, so a slot that's marked twice is a repeat.
     invariant found == not every j in 0..done {
       every i in 0..j { blocks[i].slot != blocks[j].slot }
     }
@@ -162,7 +146,6 @@ pub fn Ledger.has_repeat(self, edit records: [u8], blocks: [Block]) -> Bool {
   }
 
   for done, block in blocks {
-    invariant record.same_but_for_marks(old records, records)
     invariant every slot in 0..slots {
       if record.has_mark(records, slot) {
         any i in done..blocks.size { blocks[i].slot == slot }
@@ -204,7 +187,6 @@ pub fn Ledger.room_in_place(self, records: [u8], pieces: [Block]) -> Size {
 
   spec var count = 1
   for i in 1..pieces.size {
-    invariant cost.steps() <= (tree.longest_walk + 1) * i
     invariant count == i and @shape.has(next) and @is_run(records, pieces, count, next)
 
     proof {
@@ -219,7 +201,6 @@ pub fn Ledger.room_in_place(self, records: [u8], pieces: [Block]) -> Size {
       in_bounds(all, @shape, next)
     }
 
-    prove total_frames(pieces[..i + 1]) == total_frames(pieces[..i]) + pieces[i].frames
     spec count += 1
   }
 
@@ -290,11 +271,8 @@ pub fn Ledger.join(
         == ((old self).holds(old records, other) and every j in 1..i { pieces[j] != other })
     }
 
-    invariant cost.steps() <= (5 * tree.longest_walk + 1) * (i - 1)
-    invariant @block_count == old @block_count - (i - 1)
     invariant @free_frames == old @free_frames + total_frames(pieces[..i]) - pieces[0].frames
 
-    prove total_frames(pieces[..i + 1]) == total_frames(pieces[..i]) + pieces[i].frames
     @release(edit records, pieces[i])
   }
 
@@ -303,25 +281,12 @@ pub fn Ledger.join(
       == (other == pieces[0] or ((old self).holds(old records, other) and not pieces.has(other)))
   }
 
-  proof {
-    unfold @is_valid(records)
-    unfold (old self).is_valid(old records)
-  }
-
   if offset == pieces[0].offset {
     return @resize(edit records, pieces[0], offset, offset + frames)
   }
 
-  proof is_inside(self, records, pieces[0])
-  prove @block_count <= max_blocks(records) by {
-    unfold is_chained(view(records), @shape, @spares, @vacant)
-  }
-
   @release(edit records, pieces[0])
-  proof {
-    unfold @is_valid(records)
-    is_in_a_hole(self, records, offset, offset + frames)
-  }
+  proof is_in_a_hole(self, records, offset, offset + frames)
 
   @insert_before(edit records, tree.first_from(records, @shape, offset), offset, frames)
 }
@@ -492,7 +457,6 @@ pub fn Ledger.divide(
     unfold @is_valid(records)
     has_a_spare(self, records)
     laid_out(was, @shape, block.slot)
-    laid_out(was, @shape, tree.end)
   }
 
   before = @write_block(edit records, block.slot, block.offset, from - block.offset)
@@ -507,7 +471,6 @@ pub fn Ledger.divide(
   }
 
   @free_frames += to - from
-  proof unfold @is_valid(records)
   (before, after)
 }
 

@@ -63,7 +63,6 @@ pub inline fn parent(records: [u8], slot: Slot) -> Slot {
   claim never panics
   claim result == links(records)[slot].parent
 
-  proof reads(records, slot)
   records.load_le32(start(slot) + parent_at)
 }
 
@@ -95,7 +94,6 @@ pub inline fn child(records: [u8], slot: Slot, side: Side) -> Slot {
   claim never panics
   claim result == links(records)[slot].below(side).top
 
-  proof reads(records, slot)
   records.load_le32(start(slot) + side.child_at)
 }
 

@@ -69,10 +69,7 @@ pub fn first_fit(records: [u8], shape: ProofOnly<Shape>, frames: Size) -> Slot? 
     invariant cost.steps() + tree.summary(slot).height <= longest_walk
     decreases max(shape.width(slot), 0)
 
-    proof {
-      linked(tree, shape, slot)
-      descends(tree, shape, slot)
-    }
+    proof linked(tree, shape, slot)
 
     prove every rank in shape.span(slot).from..shape.rank(slot) {
       tree.entry(shape.slot(rank)).hole <= tree.below(slot, :left).widest
@@ -230,10 +227,7 @@ pub fn remove(edit records: [u8], edit shape: ProofOnly<Shape>, slot: Slot) {
   claim is_tree(records, shape)
   claim is_removal(view(old records), old shape, view(records), shape, slot)
 
-  proof {
-    linked(view(records), shape, slot)
-    ranked(shape, slot)
-  }
+  proof ranked(shape, slot)
 
   right = record.child(records, slot, :right)
   if record.child(records, slot, :left) == no_child or right == no_child {
@@ -254,7 +248,6 @@ pub fn remove(edit records: [u8], edit shape: ProofOnly<Shape>, slot: Slot) {
     linked(tree, shape, tree.parent(slot))
     is_shallow(tree, shape, end, slot)
     inheritance(tree, shape, slot, heir)
-    unfold tree.inherited(slot, heir)
   }
 
   shape = proof_only(shape.inherited(slot, heir))
@@ -280,7 +273,6 @@ fn bypass(edit records: [u8], edit shape: ProofOnly<Shape>, slot: Slot) {
   side: Side = if record.child(records, slot, :left) == no_child { :right } else { :left }
   proof {
     linked(was, shape, slot)
-    linked(was, shape, was.parent(slot))
     bypassing(was, shape, slot, side)
   }
 
@@ -369,7 +361,6 @@ inline fn attach(edit records: [u8], parent: Slot, side: Side, below: Subtree) {
   claim record.is_readable(records)
   claim view(records) == view(old records).attached(parent, side, below.branch())
 
-  proof unfold view(records).attached(parent, side, below.branch())
   record.set_subtree(edit records, parent, side, below)
   if below.top != no_child { record.set_parent(edit records, below.top, parent) }
 }
@@ -384,11 +375,6 @@ fn retrace(edit records: [u8], edit shape: ProofOnly<Shape>, changed: Slot) {
     and shape.ranks == old shape.ranks
   claim view(records).entries == view(old records).entries
   claim keeps_spares(view(old records), view(records), old shape)
-
-  proof {
-    linked(view(records), shape, changed)
-    linked(view(records), shape, view(records).parent(changed))
-  }
 
   var slot = changed
   while slot != end {
@@ -491,7 +477,7 @@ fn rotate(edit records: [u8], edit shape: ProofOnly<Shape>, slot: Slot, side: Si
     == was.rotated(slot, side)
   claim shape == (old shape).rotated(slot, side, result.top)
 
-  proof { around_rotation(was, shape, slot, side) }
+  proof around_rotation(was, shape, slot, side)
 
   child = record.child(records, slot, side)
   shape = proof_only(shape.rotated(slot, side, child))

@@ -27,8 +27,6 @@ proof fn attached_at(tree: View, parent: Int, side: Side, below: Branch, slot: I
     left: if slot == parent and side is :left { below } else { tree.at(slot).left },
     right: if slot == parent and side is :right { below } else { tree.at(slot).right },
   }
-
-  unfold tree.attached(parent, side, below)
 }
 
 // The records as `rotate` leaves them, before its result is attached.
@@ -80,9 +78,6 @@ proof fn around_rotation(tree: View, shape: Shape, slot: Int, side: Side) {
   claim parent != slot and parent != child and child != slot and inner != slot and inner != child
   claim inner == no_child or inner != parent
   claim tree.parent(child) == slot and tree.side_of(child) == side
-
-  linked(tree, shape, slot)
-  linked(tree, shape, tree.child(slot, side))
 }
 
 proof fn rotated_at(tree: View, shape: Shape, slot: Int, side: Side, other: Int) {
@@ -249,16 +244,12 @@ proof fn one_rotation_settles(tree: View, shape: Shape, slot: Int, tall: Side) {
   rotated_at(tree, shape, slot, tall, child)
   rotated_at(tree, shape, slot, tall, parent)
   if parent != end { rotation_notes(tree, shape, slot, tall, parent) }
-  prove -1 <= after.lean(slot) <= 1 and -1 <= after.lean(child) <= 1
-  prove -1 <= after.summary(child).height - tree.noted(slot).height <= 1
   prove every other in 0..shape.ranks.size {
     if shape.has_block(other) { is_settled_at(after, other, parent) }
   } by {
     rotation_notes(tree, shape, slot, tall, other)
     settled(tree, shape, slot, other)
   }
-
-  unfold is_settled(after, reshaped, parent)
 }
 
 proof fn two_rotations_settle(tree: View, shape: Shape, slot: Int, tall: Side) {

@@ -15,8 +15,6 @@ proof fn has_a_spare(ledger: Ledger, records: [u8]) {
   claim view(records).has(slot)
     and not ledger.shape.has(slot)
     and view(records).entry(slot).serial == no_serial
-
-  laid_out(view(records), ledger.shape, slot)
 }
 
 proof fn chain_stays(before: View, was: Ledger, after: View, shape: Shape) {
@@ -26,8 +24,6 @@ proof fn chain_stays(before: View, was: Ledger, after: View, shape: Shape) {
     shape.ranks == was.shape.ranks,
     tree.keeps_spares(before, after, was.shape)
   claim is_chained(after, shape, was.spares, was.vacant)
-
-  unfold is_chained(before, was.shape, was.spares, was.vacant)
 }
 
 proof fn chain_shrinks(before: View, was: Ledger, after: View, now: Ledger) {
@@ -44,8 +40,6 @@ proof fn chain_shrinks(before: View, was: Ledger, after: View, now: Ledger) {
   require now.vacant == if was.vacant == tree.end { tree.end } else { before.parent(slot) }
 
   claim is_chained(after, now.shape, now.spares, now.vacant)
-
-  unfold is_chained(before, was.shape, was.spares, was.vacant)
 }
 
 proof fn chain_grows(before: View, was: Ledger, after: View, now: Ledger, slot: Int) {
@@ -59,8 +53,6 @@ proof fn chain_grows(before: View, was: Ledger, after: View, now: Ledger, slot: 
   require tree.keeps_spares(before, after, was.shape), now.spares == was.spares + [slot]
   require now.vacant == slot, after.parent(slot) == was.vacant
   claim is_chained(after, now.shape, now.spares, now.vacant)
-
-  unfold is_chained(before, was.shape, was.spares, was.vacant)
 }
 
 spec fn Block.entry(self, hole: Int) -> Entry {
@@ -104,9 +96,7 @@ proof fn release_lays_out(
 
   laid_out(before, was, slot)
   laid_out(before, was, next)
-  prove every other in 0..after.entries.size { is_owned_at(after, shape, other) } by {
-    laid_out(before, was, other)
-  }
+  prove every other in 0..after.entries.size { is_owned_at(after, shape, other) }
 
   prove every rank in 0..shape.order.size { is_tiled_at(after, shape, rank) } by {
     tiled(before, was, rank - 1)
@@ -134,11 +124,7 @@ proof fn resize_lays_out(
 
   claim is_sound(after, shape)
 
-  laid_out(before, was, block.slot)
-  laid_out(before, was, next)
-  prove every other in 0..after.entries.size { is_owned_at(after, shape, other) } by {
-    laid_out(before, was, other)
-  }
+  prove every other in 0..after.entries.size { is_owned_at(after, shape, other) }
 
   prove every rank in 0..shape.order.size { is_tiled_at(after, shape, rank) } by {
     tiled(before, was, rank)
@@ -172,10 +158,7 @@ proof fn insertion_lays_out(
 
   claim is_sound(after, shape)
 
-  laid_out(before, was, next)
-  prove every other in 0..after.entries.size { is_owned_at(after, shape, other) } by {
-    laid_out(before, was, other)
-  }
+  prove every other in 0..after.entries.size { is_owned_at(after, shape, other) }
 
   prove every rank in 0..shape.order.size { is_tiled_at(after, shape, rank) } by {
     tiled(before, was, rank - 1)
@@ -221,8 +204,6 @@ proof fn stops_at_next(ledger: Ledger, records: [u8], block: Block, to: Int) {
   claim ledger.shape.rank(next) == ledger.shape.rank(block.slot) + 1
   claim to <= view(records).entry(next).offset
 
-  laid_out(view(records), ledger.shape, block.slot)
-  laid_out(view(records), ledger.shape, tree.end)
   tiled(view(records), ledger.shape, ledger.shape.rank(block.slot) + 1)
   if next != tree.end and to > block.end() {
     prove ledger.read_block(records, Slot(next)).avoids(block.end(), to)

@@ -92,12 +92,8 @@ proof fn run_is_alone(
   }
 
   all = view(records)
-  in_bounds(all, ledger.shape, block.slot)
-  in_bounds(all, ledger.shape, pieces[0].slot)
-  in_bounds(all, ledger.shape, next)
   in_order(all, ledger.shape, block.slot, pieces[0].slot)
   in_order(all, ledger.shape, block.slot, next)
-  if 0 <= at < count { in_order(all, ledger.shape, block.slot, pieces[at].slot) }
 }
 
 proof fn run_is_room(ledger: Ledger, records: [u8], pieces: [Block], count: Int, next: Int) {
@@ -109,7 +105,6 @@ proof fn run_is_room(ledger: Ledger, records: [u8], pieces: [Block], count: Int,
   claim ledger.is_free_but_for(records, pieces, from, to)
   claim if from + total_frames(pieces) <= to { can_gather(pieces, from) }
 
-  in_bounds(view(records), ledger.shape, pieces[0].slot)
   in_bounds(view(records), ledger.shape, next)
   prove every block: Block {
     if ledger.holds(records, block) { pieces.has(block) or block.avoids(from, to) }
@@ -143,20 +138,12 @@ proof fn run_reaches(
   if ledger.has_room_behind(records, pieces, leading) {
     all = view(records)
     last = pieces[leading - 1]
-    laid_out(all, ledger.shape, pieces[0].slot)
     if count < leading {
-      prove ledger.is_free(
-        records,
-        pieces[..leading][count - 1].end(),
-        pieces[..leading][count].offset,
-      )
       neighbors_are_next(ledger, records, pieces[count - 1], pieces[count], next)
     }
 
     prove leading <= count
     stops_at_next(ledger, records, last, to)
-    in_bounds(all, ledger.shape, next)
-    in_bounds(all, ledger.shape, ledger.shape.slot(ledger.shape.rank(last.slot) + 1))
     in_order(all, ledger.shape, ledger.shape.slot(ledger.shape.rank(last.slot) + 1), next)
   }
 }
@@ -167,9 +154,6 @@ proof fn neighbors_are_next(ledger: Ledger, records: [u8], a: Block, b: Block, n
   claim if ledger.is_free(records, a.end(), b.offset) { b.slot == next }
 
   all = view(records)
-  in_bounds(all, ledger.shape, a.slot)
-  in_bounds(all, ledger.shape, b.slot)
-  in_bounds(all, ledger.shape, next)
   in_order(all, ledger.shape, a.slot, b.slot)
   in_order(all, ledger.shape, a.slot, next)
   in_order(all, ledger.shape, b.slot, next)

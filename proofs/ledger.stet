@@ -143,8 +143,6 @@ proof fn laid_out(all: View, shape: Shape, slot: Int) {
       and shape.slot(shape.rank(slot)) == slot
       and is_tiled_at(all, shape, shape.rank(slot))
   }
-
-  tree.ranked(shape, slot)
 }
 
 proof fn tiled(all: View, shape: Shape, rank: Int) {
@@ -154,19 +152,6 @@ proof fn tiled(all: View, shape: Shape, rank: Int) {
       and is_tiled_at(all, shape, rank)
       and is_owned_at(all, shape, shape.slot(rank))
   }
-
-  tree.ordered(shape, rank)
-  laid_out(all, shape, shape.slot(rank))
-}
-
-proof fn ranks_ascend(all: View, shape: Shape, low: Int, high: Int) {
-  require is_sound(all, shape), 0 <= low < high < shape.order.size
-  decreases high
-  claim all.entry(shape.slot(low)).end() <= start(all.entry(shape.slot(high)))
-
-  tiled(all, shape, high)
-  tiled(all, shape, high - 1)
-  if low < high - 1 { ranks_ascend(all, shape, low, high - 1) }
 }
 
 // Of two records in the tree, the earlier ends before the later one's hole starts.
@@ -179,11 +164,6 @@ proof fn in_order(all: View, shape: Shape, a: Int, b: Int) {
       a == b or (shape.rank(b) < shape.rank(a) and all.entry(b).end() <= start(all.entry(a)))
     }
   }
-
-  laid_out(all, shape, a)
-  laid_out(all, shape, b)
-  if 0 <= shape.rank(a) < shape.rank(b) { ranks_ascend(all, shape, shape.rank(a), shape.rank(b)) }
-  if 0 <= shape.rank(b) < shape.rank(a) { ranks_ascend(all, shape, shape.rank(b), shape.rank(a)) }
 }
 
 proof fn in_bounds(all: View, shape: Shape, slot: Int) {
@@ -195,9 +175,6 @@ proof fn in_bounds(all: View, shape: Shape, slot: Int) {
     0 <= start(entry) <= entry.offset <= entry.end() <= all.entry(tree.end).offset
   }
 
-  laid_out(all, shape, slot)
-  laid_out(all, shape, tree.end)
-  tiled(all, shape, 0)
   in_order(all, shape, shape.slot(0), slot)
   in_order(all, shape, slot, tree.end)
 }
@@ -249,7 +226,6 @@ proof fn blocks_fit(all: View, shape: Shape) {
   spec frames = all.entry(tree.end).offset
   claim 0 <= all.entries.sum(entry => owned(entry)) <= frames
 
-  in_bounds(all, shape, tree.end)
   prove every slot in 0..all.entries.size {
     0
       <= owned(all.entries[slot])
@@ -284,8 +260,6 @@ pub proof fn is_inside(ledger: Ledger, records: [u8], block: Block) {
   }
 
   in_bounds(view(records), ledger.shape, block.slot)
-  laid_out(view(records), ledger.shape, block.slot)
-  laid_out(view(records), ledger.shape, tree.end)
 }
 
 pub proof fn are_apart(ledger: Ledger, records: [u8], a: Block, b: Block) {
@@ -294,8 +268,6 @@ pub proof fn are_apart(ledger: Ledger, records: [u8], a: Block, b: Block) {
     a == b or a.avoids(b.offset, b.offset + b.frames)
   }
 
-  laid_out(view(records), ledger.shape, a.slot)
-  laid_out(view(records), ledger.shape, b.slot)
   in_order(view(records), ledger.shape, a.slot, b.slot)
 }
 
@@ -309,7 +281,6 @@ proof fn hole_is_free(ledger: Ledger, records: [u8], slot: Int) {
   prove every block: Block {
     if ledger.holds(records, block) { block.avoids(start(all.entry(slot)), all.entry(slot).offset) }
   } by {
-    laid_out(all, ledger.shape, block.slot)
     in_order(all, ledger.shape, block.slot, slot)
   }
 }
@@ -324,7 +295,6 @@ proof fn is_in_a_hole(ledger: Ledger, records: [u8], from: Size, to: Int) {
   spec next = tree.first_from(records, ledger.shape, from)
   claim start(view(records).entry(next)) <= from and to <= view(records).entry(next).offset
 
-  laid_out(view(records), ledger.shape, next)
   if next != tree.end { prove ledger.read_block(records, next).avoids(from, to) }
 }
 

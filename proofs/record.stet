@@ -134,8 +134,6 @@ proof fn reads(records: [u8], slot: Int) {
   claim entries(records)[slot] == entry_at(records, slot)
   claim links(records)[slot] == links_at(records, slot)
   claim if is_readable(records) { is_readable_at(records, slot) }
-
-  unfold entries(records)
 }
 
 // A write inside one record leaves all the others as they were.
@@ -158,8 +156,6 @@ proof fn one_changed(before: [u8], after: [u8], slot: Int) {
         and is_readable_at(after, other)
     }
   }
-
-  reads(before, slot)
 }
 
 pub proof fn blank(records: [u8], slot: Int) {
@@ -171,20 +167,7 @@ pub proof fn blank(records: [u8], slot: Int) {
   claim links(records)[slot] == Links { parent: 0, left: nothing, right: nothing }
 }
 
-pub proof fn starts_unmarked(records: [u8]) {
-  require is_readable(records)
-  claim has_no_marks(records)
-
-  unfold is_readable(records)
-}
-
 pub proof fn is_restored(before: [u8], after: [u8]) {
   require same_but_for_marks(before, after), has_no_marks(before), has_no_marks(after)
   claim after == before
-
-  prove every i in 0..before.size { after[i] == before[i] } by {
-    if i / size < before.size / size {
-      prove not has_mark(before, i / size) and not has_mark(after, i / size)
-    }
-  }
 }

@@ -41,8 +41,6 @@ proof fn inserted_at(shape: Shape, slot: Int, at: Int, other: Int) {
       to: up_from(at, shape.span(other).to),
     }
   }
-
-  unfold shape.inserted(slot, at)
 }
 
 // The record just before a subtree is one of those above it.
@@ -55,12 +53,7 @@ proof fn previous_is_above(tree: View, shape: Shape, slot: Int) {
 
   claim span.from == 0 or shape.span(shape.slot(span.from - 1)).to >= span.to
 
-  linked(tree, shape, slot)
-  if slot != end {
-    linked(tree, shape, tree.parent(slot))
-    ranked(shape, tree.parent(slot))
-    previous_is_above(tree, shape, tree.parent(slot))
-  }
+  if slot != end { previous_is_above(tree, shape, tree.parent(slot)) }
 }
 
 // A record has no child on this side, and one that was put there would have this rank.
@@ -73,12 +66,7 @@ proof fn one_opening(tree: View, shape: Shape, slot: Int, side: Side, other: Int
   claim if is_opening(shape, other, side, at) { other == slot }
   claim not is_opening(shape, other, side.other(), at)
 
-  ranked(shape, slot)
-  ranked(shape, other)
-  linked(tree, shape, slot)
-  linked(tree, shape, other)
   previous_is_above(tree, shape, slot)
-  if shape.has(other) { previous_is_above(tree, shape, other) }
 }
 
 spec fn can_insert(tree: View, shape: Shape, slot: Int, parent: Int, side: Side, at: Int) -> Bool {
@@ -132,17 +120,12 @@ proof fn insertion(tree: View, shape: Shape, slot: Int, parent: Int, side: Side,
     grown.has(other) == (other == slot or shape.has(other))
   }
 
-  prove every rank in 0..grown.order.size { grown.rank(grown.slot(rank)) == rank } by {
-    ordered(shape, rank)
-    inserted_at(shape, slot, at, grown.slot(rank))
-  }
+  prove every rank in 0..grown.order.size { grown.rank(grown.slot(rank)) == rank }
 
   prove every other in 0..shape.ranks.size {
     if grown.has(other) {
       grown.rank(other) < grown.order.size and grown.slot(grown.rank(other)) == other
     }
-  } by {
-    ranked(shape, other)
   }
 
   prove every other in 0..shape.ranks.size {
@@ -158,8 +141,6 @@ proof fn insertion(tree: View, shape: Shape, slot: Int, parent: Int, side: Side,
     linked(tree, shape, other)
     settled(tree, shape, end, other)
   }
-
-  inserted_at(shape, slot, at, end)
 }
 
 // A record leaves. The spans that had it shrink, and later ones move down.
@@ -191,8 +172,6 @@ proof fn removed_at(shape: Shape, slot: Int, other: Int) {
     from: down_after(at, shape.span(other).from),
     to: down_after(at, shape.span(other).to),
   }
-
-  unfold shape.removed(slot)
 }
 
 spec fn can_bypass(tree: View, shape: Shape, slot: Int, side: Side) -> Bool {
@@ -239,16 +218,7 @@ proof fn bypassing(tree: View, shape: Shape, slot: Int, side: Side) {
     shrunk.has(other) == (other != slot and shape.has(other))
   }
 
-  prove every rank in 0..shrunk.order.size { shrunk.rank(shrunk.slot(rank)) == rank } by {
-    ordered(shape, rank)
-    removed_at(shape, slot, shrunk.slot(rank))
-  }
-
-  prove every other in 0..shape.ranks.size {
-    if shrunk.has(other) {
-      shrunk.rank(other) < shrunk.order.size and shrunk.slot(shrunk.rank(other)) == other
-    }
-  }
+  prove every rank in 0..shrunk.order.size { shrunk.rank(shrunk.slot(rank)) == rank }
 
   prove every other in 0..shape.ranks.size {
     if shrunk.has(other) { is_linked_at(after, shrunk, other) }
@@ -264,9 +234,6 @@ proof fn bypassing(tree: View, shape: Shape, slot: Int, side: Side) {
     linked(tree, shape, other)
     settled(tree, shape, end, other)
   }
-
-  removed_at(shape, slot, end)
-  ranked(shape, end)
 }
 
 // A record that's out of the tree takes another's rank and span.
@@ -352,9 +319,7 @@ proof fn inheritance(tree: View, shape: Shape, slot: Int, heir: Int) {
   claim is_linked(after, passed) and is_settled(after, passed, tree.parent(slot))
 
   ranked(shape, slot)
-  prove every rank in 0..passed.order.size { passed.rank(passed.slot(rank)) == rank } by {
-    ordered(shape, rank)
-  }
+  prove every rank in 0..passed.order.size { passed.rank(passed.slot(rank)) == rank }
 
   prove every other in 0..shape.ranks.size {
     if passed.has(other) { is_linked_at(after, passed, other) }
@@ -367,6 +332,4 @@ proof fn inheritance(tree: View, shape: Shape, slot: Int, heir: Int) {
   } by {
     inheritance_keeps(tree, shape, slot, heir, other)
   }
-
-  ranked(shape, end)
 }

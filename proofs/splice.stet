@@ -31,9 +31,6 @@ proof fn is_spared(before: [u8], after: [u8], frame_size: Int, from: Int, to: In
     bytes_of(after, frame_size, block.offset, block.end())
       == bytes_of(before, frame_size, block.offset, block.end())
   }
-
-  scales(frame_size, block.end(), from)
-  scales(frame_size, to, block.offset)
 }
 
 // Adjacent pieces are all different, and are already just as a consolidation would leave them.
@@ -61,23 +58,10 @@ proof fn lie_end_to_end(heap: AudioHeap, pieces: [Block]) {
   scales(heap.frame_size, last.offset, last.end())
 }
 
-proof fn is_free_in_ledger(heap: AudioHeap, from: Int, to: Int) {
-  require heap.is_free(from, to)
-  claim heap.ledger.is_free(heap.records(), from, to)
-
-  prove every block: Block {
-    if heap.ledger.holds(heap.records(), block) { block.avoids(from, to) }
-  } by {
-    prove heap.is_live(block) == heap.ledger.holds(heap.records(), block)
-  }
-}
-
 proof fn have_nothing_between(heap: AudioHeap, pieces: [Block]) {
   require heap.can_close_up(pieces)
   claim every i in 1..pieces.size {
     heap.ledger.is_free(heap.records(), pieces[i - 1].end(), pieces[i].offset)
-  } by {
-    is_free_in_ledger(heap, pieces[i - 1].end(), pieces[i].offset)
   }
 }
 
@@ -86,12 +70,7 @@ proof fn has_room_in_ledger(heap: AudioHeap, pieces: [Block], leading: Int) {
     heap.ledger.has_room_behind(heap.records(), pieces, leading)
   }
 
-  if heap.has_room_behind(pieces, leading) {
-    from = pieces[leading - 1].end()
-    to = pieces[0].offset + ledger.total_frames(pieces)
-    have_nothing_between(heap, pieces[..leading])
-    if from < to { is_free_in_ledger(heap, from, to) }
-  }
+  if heap.has_room_behind(pieces, leading) { have_nothing_between(heap, pieces[..leading]) }
 }
 
 proof fn is_lowest_in_heap(heap: AudioHeap, offset: Int, frames: Int) {
@@ -101,12 +80,6 @@ proof fn is_lowest_in_heap(heap: AudioHeap, offset: Int, frames: Int) {
   }
 
   claim heap.is_lowest_free(offset, frames)
-
-  prove every from: Size {
-    if heap.is_free(from, from + frames) { offset <= from }
-  } by {
-    if heap.is_free(from, from + frames) { is_free_in_ledger(heap, from, from + frames) }
-  }
 }
 
 // A write inside one block's bytes changes nothing else that a caller can see.

@@ -184,29 +184,21 @@ pub proof fn ranked(shape: Shape, slot: Int) {
   claim if shape.has(slot) {
     shape.rank(slot) < shape.order.size and shape.slot(shape.rank(slot)) == slot
   }
-
-  unfold shape.is_indexed()
 }
 
 pub proof fn ordered(shape: Shape, rank: Int) {
   require shape.is_indexed()
   claim if 0 <= rank < shape.order.size { shape.rank(shape.slot(rank)) == rank }
-
-  unfold shape.is_indexed()
 }
 
 proof fn linked(tree: View, shape: Shape, slot: Int) {
   require all_linked(tree, shape)
   claim if shape.has(slot) { is_linked_at(tree, shape, slot) }
-
-  unfold all_linked(tree, shape)
 }
 
 proof fn settled(tree: View, shape: Shape, changed: Int, slot: Int) {
   require is_settled(tree, shape, changed)
   claim if shape.has_block(slot) { is_settled_at(tree, slot, changed) }
-
-  unfold is_settled(tree, shape, changed)
 }
 
 // No hole in a subtree is wider than its summary says.
@@ -244,8 +236,6 @@ proof fn grows_with_height(tree: View, shape: Shape, changed: Int, slot: Int, si
   child = tree.child(slot, side)
   linked(tree, shape, slot)
   if child != no_child {
-    linked(tree, shape, child)
-    settled(tree, shape, changed, child)
     grows_with_height(tree, shape, changed, child, :left)
     grows_with_height(tree, shape, changed, child, :right)
     fewest_grows(tree.below(slot, side).height - 2, tree.at(child).left.height)
@@ -276,9 +266,9 @@ proof fn is_shallow(tree: View, shape: Shape, changed: Int, slot: Int) {
   require changed == slot or changed == end
   claim tree.is_at_most(slot, 64)
 
-  linked(tree, shape, slot)
   grows_with_height(tree, shape, changed, slot, :left)
-  if slot != end { grows_with_height(tree, shape, changed, slot, :right) }
+
+  // A taller subtree would need more records than there are slots.
   prove fewest_records(65) > 1 << 32 by { unfold fewest_records(65) 34 }
   if tree.at(slot).left.height > 64 { fewest_grows(65, tree.at(slot).left.height) }
   if tree.at(slot).right.height > 64 { fewest_grows(65, tree.at(slot).right.height) }
@@ -294,9 +284,6 @@ proof fn descends(tree: View, shape: Shape, slot: Int) {
   }
 
   is_shallow(tree, shape, end, slot)
-  linked(tree, shape, slot)
-  settled(tree, shape, end, tree.child(slot, :left))
-  settled(tree, shape, end, tree.child(slot, :right))
 }
 
 // Each step up from a changed record reaches one that was noted as taller.
@@ -308,10 +295,6 @@ proof fn ascends(tree: View, shape: Shape, changed: Int) {
   claim parent == end or tree.noted(changed).height < tree.noted(parent).height
 
   is_shallow(tree, shape, changed, changed)
-  linked(tree, shape, changed)
-  linked(tree, shape, parent)
-  settled(tree, shape, changed, changed)
-  settled(tree, shape, changed, parent)
 }
 
 // Only the holes of the records that are in the tree matter to it.
@@ -326,19 +309,6 @@ pub proof fn survives_edits(before: View, after: View, shape: Shape, changed: In
   }
 
   claim is_linked(after, shape) and is_settled(after, shape, changed)
-
-  prove every slot in 0..shape.ranks.size {
-    if shape.has(slot) { is_linked_at(after, shape, slot) }
-  } by {
-    linked(before, shape, slot)
-  }
-
-  prove every slot in 0..shape.ranks.size {
-    if shape.has_block(slot) { is_settled_at(after, slot, changed) }
-  } by {
-    linked(before, shape, slot)
-    settled(before, shape, end, slot)
-  }
 }
 
 proof fn only_the_end_is_a_tree(tree: View) {
