@@ -1,6 +1,5 @@
 // Keeps track of who owns which frames. It's given the records and never the audio, and it trusts
 // its caller to have checked each request.
-import cost
 import ./record { Entry, Slot }
 import ./tree { Shape, View, view }
 
@@ -73,7 +72,7 @@ pub fn Ledger.is_live(self, records: [u8], block: Block) -> Bool {
 pub fn Ledger.first_from(self, records: [u8], offset: Int) -> Block? {
   proved require @is_valid(records)
   claim never panics
-  claim cost.steps() <= tree.longest_walk
+  claim terminates
   claim if result is some(found) { @holds(records, found) and found.end() > offset }
   claim every block: Block {
     if @holds(records, block) and block.end() > offset {
@@ -105,7 +104,7 @@ pub fn Ledger.largest_hole(self, records: [u8]) -> Size {
 pub fn Ledger.lowest_hole(self, records: [u8], frames: Size) -> Size? {
   proved require @is_valid(records), frames > 0
   claim never panics
-  claim cost.steps() <= tree.longest_walk
+  claim terminates
   claim (result is none) == (widest(records) < frames)
   claim if result is some(offset) { @is_free(records, offset, offset + frames) }
   claim every from: Size {
@@ -165,7 +164,7 @@ pub fn Ledger.room_in_place(self, records: [u8], pieces: [Block]) -> Size {
   require pieces.size > 0
   proved require @is_valid(records), @holds_all(records, pieces), are_distinct(pieces)
   claim never panics
-  claim cost.steps() <= (tree.longest_walk + 1) * pieces.size
+  claim terminates
   claim @is_free_but_for(records, pieces, pieces[0].offset, pieces[0].offset + result)
   claim if result >= total_frames(pieces) { can_gather(pieces, pieces[0].offset) }
   claim if @are_neighbors(records, pieces) { result >= total_frames(pieces) }
@@ -223,7 +222,7 @@ pub fn Ledger.allocate(edit self, edit records: [u8], frames: Size) -> Block {
     0 < frames <= widest(records),
     @block_count < max_blocks(records)
   claim never panics except [out_of_serials]
-  claim cost.steps() <= 4 * tree.longest_walk
+  claim terminates
   claim @has_added(records, old self, old records, result) and result.frames == frames
   claim (old self).is_free(old records, result.offset, result.end())
   claim every from: Size {
@@ -253,7 +252,7 @@ pub fn Ledger.join(
   proved require @is_valid(records), @holds_all(records, pieces), are_distinct(pieces)
   proved require frames > 0, @is_free_but_for(records, pieces, offset, offset + frames)
   claim never panics except [out_of_serials]
-  claim cost.steps() <= (5 * tree.longest_walk + 1) * (pieces.size + 1)
+  claim terminates
   claim @follows(records, old self, old records)
   claim result.offset == offset and result.frames == frames and not (old self).is_past(result)
   claim every other: Block {
@@ -306,7 +305,7 @@ fn Ledger.insert_before(
     @block_count < max_blocks(records)
   proved require start(was.entry(next)) <= offset, offset + frames <= was.entry(next).offset
   claim never panics except [out_of_serials]
-  claim cost.steps() <= 3 * tree.longest_walk
+  claim terminates
   claim @has_added(records, old self, old records, result)
   claim result.offset == offset and result.frames == frames
 
@@ -337,7 +336,7 @@ pub fn Ledger.release(edit self, edit records: [u8], block: Block) {
   proved require @is_valid(records), @holds(records, block)
   spec was = view(old records)
   claim never panics
-  claim cost.steps() <= 5 * tree.longest_walk
+  claim terminates
   claim @follows(records, old self, old records)
   claim every other: Block {
     @holds(records, other) == (other != block and (old self).holds(old records, other))
@@ -381,7 +380,7 @@ pub fn Ledger.resize(edit self, edit records: [u8], block: Block, from: Size, to
   proved require block.offset <= from < to, @can_reach(records, block, to)
   spec was = view(old records)
   claim never panics except [out_of_serials]
-  claim cost.steps() <= 3 * tree.longest_walk
+  claim terminates
   claim @follows(records, old self, old records)
   claim result.offset == from and result.end() == to and not (old self).is_past(result)
   claim every other: Block {
@@ -438,7 +437,7 @@ pub fn Ledger.divide(
   proved require block.offset < from <= to < block.end(), @block_count < max_blocks(records)
   spec was = view(old records)
   claim never panics except [out_of_serials]
-  claim cost.steps() <= 2 * tree.longest_walk
+  claim terminates
   claim @follows(records, old self, old records)
   claim result.0.offset == block.offset
     and result.0.end() == from

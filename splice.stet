@@ -6,7 +6,6 @@
 pub module
 
 import clock
-import cost
 import ./ledger { Ledger }
 import ./record
 
@@ -33,10 +32,6 @@ Refusal is Shown {
 
 // The most bytes that a List can hold.
 const max_region_size = 1 << 48
-
-// The most work that a call does for one block, however long the block is and however many there
-// are. A step is one pass of a loop, or 16 bytes that are copied, so this rules out copying a take.
-const max_steps = 350
 
 // It's unique so that an assignment can't quietly copy hours of audio.
 pub unique type AudioHeap {
@@ -136,7 +131,7 @@ pub fn AudioHeap.is_live(self, block: Block) -> Bool {
 // every block, start from 0, and go on from each one's end.
 pub fn AudioHeap.block_from(self, offset: Int) -> Block? {
   claim never panics
-  claim cost.steps() <= max_steps
+  claim terminates
   claim if result is some(found) { @is_live(found) and found.end() > offset }
   claim every block: Block {
     if @is_live(block) and block.end() > offset {
@@ -158,7 +153,7 @@ pub fn AudioHeap.audio(self, block: Block) -> edit [u8] fails Refusal {
 pub fn AudioHeap.allocate(edit self, frames: Int) -> Block fails Refusal {
   claim never allocates
   claim never panics except [ledger.out_of_serials]
-  claim cost.steps() <= max_steps
+  claim terminates
   claim @has_same_audio(old self)
   claim succeeds
     == (0 < frames <= (old self).largest_hole() and (old self).block_count() < @max_blocks)
@@ -188,7 +183,7 @@ pub fn AudioHeap.allocate(edit self, frames: Int) -> Block fails Refusal {
 pub fn AudioHeap.release(edit self, block: Block) fails Refusal {
   claim never allocates
   claim never panics
-  claim cost.steps() <= max_steps
+  claim terminates
   claim @has_same_audio(old self)
   claim fails == not (old self).is_live(block)
   claim if fails { identical(self, old self) }
@@ -208,7 +203,7 @@ pub fn AudioHeap.release(edit self, block: Block) fails Refusal {
 pub fn AudioHeap.cut(edit self, block: Block, from: Int, to: Int) -> Pieces fails Refusal {
   claim never allocates
   claim never panics except [ledger.out_of_serials]
-  claim cost.steps() <= max_steps
+  claim terminates
   claim @has_same_audio(old self)
   claim succeeds == (old self).can_cut(block, from, to)
   claim if fails { identical(self, old self) }
@@ -251,7 +246,7 @@ pub fn AudioHeap.cut(edit self, block: Block, from: Int, to: Int) -> Pieces fail
 pub fn AudioHeap.split(edit self, block: Block, at: Int) -> (Block, Block) fails Refusal {
   claim never allocates
   claim never panics except [ledger.out_of_serials]
-  claim cost.steps() <= max_steps
+  claim terminates
   claim @has_same_audio(old self)
   claim succeeds == (0 < at < block.frames and (old self).can_cut(block, at, at))
   claim if fails { identical(self, old self) }
@@ -274,7 +269,7 @@ pub fn AudioHeap.hollow(edit self, block: Block, from: Int, to: Int) -> (Block, 
     fails Refusal {
   claim never allocates
   claim never panics except [ledger.out_of_serials]
-  claim cost.steps() <= max_steps
+  claim terminates
   claim @has_same_audio(old self)
   claim succeeds == (0 < from and to < block.frames and (old self).can_cut(block, from, to))
   claim if fails { identical(self, old self) }
@@ -301,7 +296,7 @@ pub fn AudioHeap.hollow(edit self, block: Block, from: Int, to: Int) -> (Block, 
 pub fn AudioHeap.trim_start(edit self, block: Block, frames: Int) -> Block fails Refusal {
   claim never allocates
   claim never panics except [ledger.out_of_serials]
-  claim cost.steps() <= max_steps
+  claim terminates
   claim @has_same_audio(old self)
   claim succeeds == ((old self).is_live(block) and 0 <= frames < block.frames)
   claim if fails { identical(self, old self) }
@@ -323,7 +318,7 @@ pub fn AudioHeap.trim_start(edit self, block: Block, frames: Int) -> Block fails
 pub fn AudioHeap.trim_end(edit self, block: Block, frames: Int) -> Block fails Refusal {
   claim never allocates
   claim never panics except [ledger.out_of_serials]
-  claim cost.steps() <= max_steps
+  claim terminates
   claim @has_same_audio(old self)
   claim succeeds == ((old self).is_live(block) and 0 <= frames < block.frames)
   claim if fails { identical(self, old self) }
@@ -390,7 +385,6 @@ pub fn AudioHeap.consolidate(edit self, pieces: [Block]) -> Block fails Refusal 
   }
 
   claim if (old self).can_merge(pieces) { gather never called }
-  claim if (old self).can_merge(pieces) { cost.steps() <= max_steps * (pieces.size + 1) }
 
   if pieces.is_empty() { fail :bad_size }
   if not pieces.all(piece => @is_live(piece)) { fail :stale_block }

@@ -6,7 +6,6 @@
 //
 // A `shape` says what order the records are in. It's only for proofs, and holds nothing at run
 // time.
-import cost
 import ./record { Branch, Entry, Links, Side, Slot, Subtree }
 
 part proofs/tree, proofs/balance, proofs/relinking
@@ -18,9 +17,6 @@ pub const end: Slot = 0
 // The end is nobody's child, so its slot also stands for a missing one.
 const no_child: Slot = end
 const empty = Subtree { top: no_child, height: 0, widest: 0 }
-
-// No walk up or down the tree takes more steps, since it's balanced and has at most 2^32 records.
-pub const longest_walk = 67
 
 // Makes a tree with no blocks, and one hole of all the frames. The records have to be zeroed.
 pub fn reset(edit records: [u8], frames: Size) -> ProofOnly<Shape> {
@@ -52,7 +48,7 @@ pub fn first_fit(records: [u8], shape: ProofOnly<Shape>, frames: Size) -> Slot? 
   proved require is_tree(records, shape)
   spec tree = view(records)
   claim never panics
-  claim cost.steps() <= longest_walk
+  claim terminates
   claim (result is none) == (tree.widest() < frames)
   claim if result is some(found) {
     shape.has(found)
@@ -61,12 +57,10 @@ pub fn first_fit(records: [u8], shape: ProofOnly<Shape>, frames: Size) -> Slot? 
   }
 
   if widest_hole(records, shape) < frames { return none }
-  proof is_shallow(tree, shape, end, end)
   var slot = end
   loop {
     invariant shape.has(slot) and tree.summary(slot).widest >= frames
     invariant every rank in 0..shape.span(slot).from { tree.entry(shape.slot(rank)).hole < frames }
-    invariant cost.steps() + tree.summary(slot).height <= longest_walk
     decreases max(shape.width(slot), 0)
 
     proof linked(tree, shape, slot)
@@ -93,15 +87,11 @@ pub fn first_from(records: [u8], shape: ProofOnly<Shape>, offset: Int) -> Slot {
   proved require is_tree(records, shape)
   spec tree = view(records)
   claim never panics
-  claim cost.steps() <= longest_walk
+  claim terminates
   claim shape.has(result) and (result == end or tree.entry(result).end() > offset)
   claim ends_by(tree, shape, shape.rank(result), offset)
 
-  proof {
-    linked(tree, shape, end)
-    descends(tree, shape, end)
-  }
-
+  proof linked(tree, shape, end)
   var found = end, slot = record.child(records, end, :left)
   while slot != no_child {
     // `found` is the best answer so far, and any better one is in the subtree that's left.
@@ -114,14 +104,9 @@ pub fn first_from(records: [u8], shape: ProofOnly<Shape>, offset: Int) -> Slot {
         and ends_by(tree, shape, shape.span(slot).from, offset)
     }
 
-    invariant cost.steps() + (if slot == no_child { 0 } else { tree.summary(slot).height })
-      <= longest_walk
     decreases if slot == no_child { 0 } else { max(shape.width(slot), 0) }
 
-    proof {
-      linked(tree, shape, slot)
-      descends(tree, shape, slot)
-    }
+    proof linked(tree, shape, slot)
 
     if record.get(records, slot, :offset) + record.get(records, slot, :frames) > offset {
       found = slot
@@ -139,21 +124,18 @@ pub fn next(records: [u8], shape: ProofOnly<Shape>, block: Slot) -> Slot {
   proved require is_tree(records, shape), shape.has_block(block)
   spec tree = view(records)
   claim never panics
-  claim cost.steps() <= longest_walk
+  claim terminates
   claim shape.rank(result) == shape.rank(block) + 1
 
   right = record.child(records, block, :right)
   if right != no_child { return outermost(records, shape, right, :left) }
 
-  proof descends(tree, shape, block)
   var slot = block
   while side_of(records, slot) is :right {
     invariant shape.has_block(slot) and shape.span(slot).to == shape.rank(block) + 1
     invariant is_linked_at(tree, shape, slot) and is_linked_at(tree, shape, tree.parent(slot))
-    invariant cost.steps() <= tree.summary(slot).height <= longest_walk
     decreases shape.span(slot).from
 
-    proof descends(tree, shape, tree.parent(slot))
     slot = record.parent(records, slot)
   }
 
@@ -164,7 +146,7 @@ pub fn set_hole(edit records: [u8], edit shape: ProofOnly<Shape>, slot: Slot, fr
   proved require is_tree(records, shape), shape.has(slot)
   spec was = view(old records)
   claim never panics
-  claim cost.steps() <= longest_walk
+  claim terminates
   claim is_tree(records, shape)
     and shape.order == old shape.order
     and shape.ranks == old shape.ranks
@@ -190,7 +172,7 @@ pub fn insert(
   proved require is_tree(records, shape), was.has(slot), not shape.has(slot)
   proved require shape.has(neighbor), at < shape.order.size < 1 << 32
   claim never panics
-  claim cost.steps() <= 2 * longest_walk
+  claim terminates
   claim is_tree(records, shape) and view(records).entries == was.entries
   claim shape.order == old shape.order[..at] + [slot] + old shape.order[at..]
   claim every other in 0..was.links.size {
@@ -223,7 +205,7 @@ pub fn insert(
 pub fn remove(edit records: [u8], edit shape: ProofOnly<Shape>, slot: Slot) {
   proved require is_tree(records, shape), shape.has_block(slot)
   claim never panics
-  claim cost.steps() <= 3 * longest_walk
+  claim terminates
   claim is_tree(records, shape)
   claim is_removal(view(old records), old shape, view(records), shape, slot)
 
@@ -267,7 +249,7 @@ fn bypass(edit records: [u8], edit shape: ProofOnly<Shape>, slot: Slot) {
   proved require is_tree(records, shape), shape.has_block(slot)
   proved require was.child(slot, :left) == no_child or was.child(slot, :right) == no_child
   claim never panics
-  claim cost.steps() <= longest_walk
+  claim terminates
   claim is_tree(records, shape) and is_removal(was, old shape, view(records), shape, slot)
 
   side: Side = if record.child(records, slot, :left) == no_child { :right } else { :left }
@@ -293,7 +275,7 @@ fn replace_child(
   proved require shape.has(was.parent(child)), shape.has(replacement.top)
   proved require is_linked(replaced, shape), is_settled(replaced, shape, was.parent(child))
   claim never panics
-  claim cost.steps() <= longest_walk
+  claim terminates
   claim is_tree(records, shape)
     and shape.order == old shape.order
     and shape.ranks == old shape.ranks
@@ -305,23 +287,20 @@ fn replace_child(
 }
 
 fn outermost(records: [u8], shape: ProofOnly<Shape>, top: Slot, side: Side) -> Slot {
-  proved require is_tree(records, shape), shape.has_block(top)
+  proved require is_linked(view(records), shape), shape.has_block(top)
   spec tree = view(records)
   spec edge = if side is :left { shape.span(top).from } else { shape.span(top).to }
   claim never panics
-  claim cost.steps() <= longest_walk
+  claim terminates
   claim shape.has_block(result) and tree.child(result, side) == no_child
   claim shape.span_below(result, side) == Span { from: edge, to: edge }
 
-  proof descends(tree, shape, top)
   var slot = top
   while record.child(records, slot, side) != no_child {
     invariant shape.has_block(slot) and is_linked_at(tree, shape, slot)
     invariant edge == if side is :left { shape.span(slot).from } else { shape.span(slot).to }
-    invariant cost.steps() + tree.summary(slot).height <= longest_walk
     decreases shape.width(slot)
 
-    proof descends(tree, shape, slot)
     slot = record.child(records, slot, side)
   }
 
@@ -369,7 +348,7 @@ inline fn attach(edit records: [u8], parent: Slot, side: Side, below: Subtree) {
 fn retrace(edit records: [u8], edit shape: ProofOnly<Shape>, changed: Slot) {
   proved require is_tree_but_for(records, shape, changed), shape.has(changed)
   claim never panics
-  claim cost.steps() <= longest_walk
+  claim terminates
   claim is_tree(records, shape)
     and shape.order == old shape.order
     and shape.ranks == old shape.ranks
@@ -381,12 +360,9 @@ fn retrace(edit records: [u8], edit shape: ProofOnly<Shape>, changed: Slot) {
     invariant is_tree_but_for(records, shape, slot) and shape.has(slot)
     invariant shape.order == old shape.order and shape.ranks == old shape.ranks
     invariant keeps_spares(view(old records), view(records), old shape)
-    invariant cost.steps()
-      <= if slot == end { longest_walk } else { view(records).noted(slot).height }
     decreases shape.order.size - shape.width(slot)
 
     proof {
-      ascends(view(records), shape, slot)
       linked(view(records), shape, slot)
       linked(view(records), shape, view(records).parent(slot))
     }

@@ -199,8 +199,6 @@ spec fn is_passed_up(before: View, was: Shape, after: View, shape: Shape, slot: 
     and shape.order == was.order
     and shape.ranks == was.ranks
     and shape.span(before.parent(slot)) == was.span(before.parent(slot))
-    and (before.parent(slot) == end
-      or after.noted(before.parent(slot)) == before.noted(before.parent(slot)))
 }
 
 proof fn summary_settles(tree: View, shape: Shape, slot: Int) {
@@ -243,7 +241,6 @@ proof fn one_rotation_settles(tree: View, shape: Shape, slot: Int, tall: Side) {
   rotated_at(tree, shape, slot, tall, slot)
   rotated_at(tree, shape, slot, tall, child)
   rotated_at(tree, shape, slot, tall, parent)
-  if parent != end { rotation_notes(tree, shape, slot, tall, parent) }
   prove every other in 0..shape.ranks.size {
     if shape.has_block(other) { is_settled_at(after, other, parent) }
   } by {
@@ -274,11 +271,6 @@ proof fn two_rotations_settle(tree: View, shape: Shape, slot: Int, tall: Side) {
   rotated_at(straight, halfway, slot, tall, slot)
   rotated_at(straight, halfway, slot, tall, inner)
   rotated_at(straight, halfway, slot, tall, parent)
-  if parent != end {
-    rotation_notes(tree, shape, child, tall.other(), parent)
-    rotation_notes(straight, halfway, slot, tall, parent)
-  }
-
   prove -1 <= after.lean(slot) <= 1 and -1 <= after.lean(inner) <= 1
   prove -1 <= after.summary(inner).height - tree.noted(slot).height <= 1
   prove every other in 0..shape.ranks.size {

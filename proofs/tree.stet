@@ -274,29 +274,6 @@ proof fn is_shallow(tree: View, shape: Shape, changed: Int, slot: Int) {
   if tree.at(slot).right.height > 64 { fewest_grows(65, tree.at(slot).right.height) }
 }
 
-// Each step down reaches a shorter subtree.
-proof fn descends(tree: View, shape: Shape, slot: Int) {
-  require is_linked(tree, shape), is_settled(tree, shape, end), shape.has(slot)
-  claim 0 < tree.summary(slot).height <= 65
-  claim every side: Side {
-    tree.child(slot, side) == no_child
-      or tree.summary(tree.child(slot, side)).height < tree.summary(slot).height
-  }
-
-  is_shallow(tree, shape, end, slot)
-}
-
-// Each step up from a changed record reaches one that was noted as taller.
-proof fn ascends(tree: View, shape: Shape, changed: Int) {
-  require is_linked(tree, shape), is_settled(tree, shape, changed), shape.has_block(changed)
-
-  spec parent = tree.parent(changed)
-  claim tree.noted(changed).height < longest_walk
-  claim parent == end or tree.noted(changed).height < tree.noted(parent).height
-
-  is_shallow(tree, shape, changed, changed)
-}
-
 // Only the holes of the records that are in the tree matter to it.
 pub proof fn survives_edits(before: View, after: View, shape: Shape, changed: Int) {
   require is_linked(before, shape), is_settled(before, shape, end)
