@@ -173,10 +173,7 @@ pub fn Ledger.room_in_place(self, records: [u8], pieces: [Block]) -> Size {
   }
 
   spec all = view(records)
-  proof {
-    unfold @is_valid(records)
-    laid_out(all, @shape, pieces[0].slot)
-  }
+  proof laid_out(all, @shape, pieces[0].slot)
 
   var next = tree.next(records, @shape, pieces[0].slot)
   proof {

@@ -459,31 +459,14 @@ fn gather(edit audio: [u8], frame_size: Size, pieces: [Block], offset: Size) {
       == pieces[..done].flat_map(each => bytes_of(old audio, frame_size, each.offset, each.end()))
     invariant is_same_outside(old audio, audio, offset * frame_size, to * frame_size)
 
-    spec before = audio
-    prove to + piece.frames == offset + ledger.total_frames(pieces[..done + 1]) <= end
-    proof {
-      is_spared(old audio, audio, frame_size, offset, to, piece)
-      scales(frame_size, offset, to)
-      scales(frame_size, to + piece.frames, end)
-    }
-
+    // The earlier pieces haven't been written over this one.
+    prove bytes_of(audio, frame_size, piece.offset, piece.end())
+      == bytes_of(old audio, frame_size, piece.offset, piece.end())
     if piece.offset != to {
       audio.copy_items(piece.offset * frame_size, to * frame_size, piece.frames * frame_size)
     }
 
-    prove bytes_of(audio, frame_size, offset, to + piece.frames)
-      == bytes_of(before, frame_size, offset, to)
-        + bytes_of(before, frame_size, piece.offset, piece.end())
     to += piece.frames
-  }
-
-  prove every block: Block {
-    if block.avoids(offset, end) {
-      bytes_of(audio, frame_size, block.offset, block.end())
-        == bytes_of(old audio, frame_size, block.offset, block.end())
-    }
-  } by {
-    is_spared(old audio, audio, frame_size, offset, end, block)
   }
 }
 

@@ -209,8 +209,6 @@ pub fn remove(edit records: [u8], edit shape: ProofOnly<Shape>, slot: Slot) {
   claim is_tree(records, shape)
   claim is_removal(view(old records), old shape, view(records), shape, slot)
 
-  proof ranked(shape, slot)
-
   right = record.child(records, slot, :right)
   if record.child(records, slot, :left) == no_child or right == no_child {
     return bypass(edit records, edit shape, slot)
@@ -218,7 +216,6 @@ pub fn remove(edit records: [u8], edit shape: ProofOnly<Shape>, slot: Slot) {
 
   // The next block takes its place. Bypassing that may rotate this record, so it's read afterward.
   heir = outermost(records, shape, right, :left)
-  proof ranked(shape, heir)
   prove shape.rank(heir) == shape.rank(slot) + 1
   bypass(edit records, edit shape, heir)
 

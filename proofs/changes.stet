@@ -96,7 +96,6 @@ proof fn release_lays_out(
 
   laid_out(before, was, slot)
   laid_out(before, was, next)
-  prove every other in 0..after.entries.size { is_owned_at(after, shape, other) }
 
   prove every rank in 0..shape.order.size { is_tiled_at(after, shape, rank) } by {
     tiled(before, was, rank - 1)
@@ -125,10 +124,6 @@ proof fn resize_lays_out(
   claim is_sound(after, shape)
 
   prove every other in 0..after.entries.size { is_owned_at(after, shape, other) }
-
-  prove every rank in 0..shape.order.size { is_tiled_at(after, shape, rank) } by {
-    tiled(before, was, rank)
-  }
 }
 
 // One slot has joined the tree, at this rank.
@@ -161,7 +156,6 @@ proof fn insertion_lays_out(
   prove every other in 0..after.entries.size { is_owned_at(after, shape, other) }
 
   prove every rank in 0..shape.order.size { is_tiled_at(after, shape, rank) } by {
-    tiled(before, was, rank - 1)
     tiled(before, was, rank)
   }
 }

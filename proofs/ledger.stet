@@ -234,19 +234,6 @@ proof fn blocks_fit(all: View, shape: Shape) {
     in_bounds(all, shape, slot)
   }
 
-  prove every j in 0..all.entries.size {
-    every i in 0..j {
-      overlap(
-        all.entries[i].offset,
-        owned(all.entries[i]),
-        all.entries[j].offset,
-        all.entries[j].offset + owned(all.entries[j]),
-      ) == 0
-    }
-  } by {
-    in_order(all, shape, i, j)
-  }
-
   share_a_stretch(all.entries, entry => entry.offset, entry => owned(entry), 0, frames)
 }
 

@@ -25,14 +25,6 @@ proof fn scales(frame_size: Int, from: Int, to: Int) {
   claim if from <= to { from * frame_size <= to * frame_size }
 }
 
-proof fn is_spared(before: [u8], after: [u8], frame_size: Int, from: Int, to: Int, block: Block) {
-  require frame_size > 0, is_same_outside(before, after, from * frame_size, to * frame_size)
-  claim if block.avoids(from, to) {
-    bytes_of(after, frame_size, block.offset, block.end())
-      == bytes_of(before, frame_size, block.offset, block.end())
-  }
-}
-
 // Adjacent pieces are all different, and are already just as a consolidation would leave them.
 proof fn lie_end_to_end(heap: AudioHeap, pieces: [Block]) {
   require heap.can_merge(pieces)

@@ -269,7 +269,7 @@ proof fn is_shallow(tree: View, shape: Shape, changed: Int, slot: Int) {
   grows_with_height(tree, shape, changed, slot, :left)
 
   // A taller subtree would need more records than there are slots.
-  prove fewest_records(65) > 1 << 32 by { unfold fewest_records(65) 34 }
+  prove fewest_records(65) > 1 << 32
   if tree.at(slot).left.height > 64 { fewest_grows(65, tree.at(slot).left.height) }
   if tree.at(slot).right.height > 64 { fewest_grows(65, tree.at(slot).right.height) }
 }
