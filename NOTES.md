@@ -1,39 +1,22 @@
 # Notes
 
 ## Open questions
-- **What is a "suitable hole"?** SPEC.md doesn't say. Any one hole that holds all the pieces is. So
-  is the space behind the first piece, once those that come next both in the list and in the heap
-  are closed up. Otherwise a take that filled most of the heap could never be rejoined.
-- **Should a short piece from elsewhere go into a take without moving the take?** Here it only does
-  at the end. A bleep that just fits a hollow, or a jingle that just fits a trimmed start, has the
-  whole take copied to a hole, or is refused with `:no_hole`. The bleep can be done in two calls
-  (README.md). Filling the holes between and before the pieces would accept both, but would change
-  where some results go.
-- **Can one heap hold takes in different formats?** Here it can't: a heap has one frame size, and
-  every position counts frames, so nobody can ask for part of one.
-- **Should freed audio be erased?** Here it isn't, so that a cut takes the same time however long the
-  stretch is. An off-the-record remark stays in memory until it's recorded over, and a new block may
-  start out holding it.
-- **Should a new heap take all of its memory at once?** Here it doesn't, so making one is instant,
-  and frames that are never used cost nothing. But heaps that together exceed the machine's memory
-  can all be made, and then the program runs out during a recording. Writing to every page in
-  `AudioHeap.new` would move that to the start, and take time in proportion to the heap.
-- **Is it all right that importers have to grant `Random`?** Two heaps that have had the same calls
-  are alike in every byte, so only something from outside can tell their blocks apart. Here each heap
-  draws a random id. Having callers name their heaps would need no grant, but a repeated name would
-  let one heap's block free another's take.
+None.
 
 ## Rules that must always hold
 1. The audio that I keep stays at the same offsets, with the same values, through every cut. A cut
    never copies any.
 2. A cut gives back exactly the frames that I asked for, and I can record into them again.
-3. A call that's refused, such as a cut whose records won't fit, changes nothing.
-4. No frame belongs to two blocks, and a block that I've cut or released can't reach anyone's audio.
-   Nor can a block reach any audio in another heap.
+3. A call that's refused, such as a cut whose records won't fit, changes nothing, pins included.
+4. No frame belongs to two blocks, and a block that's been cut, moved or released can't reach
+   anyone's audio. Nor can a block reach any audio in another heap.
 5. Rejoined pieces play in the order that I gave, with every sample intact, and no other block is
    disturbed.
 6. Pieces that are already adjacent and in order are rejoined without copying, however full the heap
    is.
+7. While a block is pinned, no call of any kind moves its audio.
+8. Making room loses nothing: every block is either live where it was or reported with its
+   replacement, and has every sample intact. The counts of blocks and of free frames stay the same.
 
 ## Other rules
 - A cut of no frames is allowed. Inside a block it's a split, and needs a spare record. At an edge it
@@ -47,3 +30,18 @@
   `hollow`, `split` and the trims say `:out_of_range`.
 - A heap has fewer than 2^32 blocks, and its region has at most 2^48 bytes. Its sizes are fixed when
   it's made.
+- A heap has one frame size, so takes in different formats need different heaps.
+- Freed audio isn't erased, and nor is what a move leaves behind. It stays until it's recorded over.
+- Pinning, unpinning and asking about a pin refuse a block that isn't live with `:stale_block`. None
+  uses up the block or needs a spare record, and twice is the same as once.
+- A new block isn't pinned. Every piece that a cut leaves of a pinned block is.
+- Pins don't change where a consolidation goes. If it would move a pinned piece, it's refused with
+  `:pinned`, which comes after `:repeated_block` and ahead of `:no_hole`. Its result is pinned if any
+  piece was.
+- Making room changes nothing if a hole is large enough already. Otherwise it takes a stretch from
+  the start of one hole to the end of a later one, with enough free frames and no pinned block: the
+  one whose blocks have the fewest frames, and the lowest on a tie. They slide down to its start, in
+  order, and are used up and reported with their replacements. It never needs a spare record.
+- Making room refuses fewer than one frame with `:bad_size`, more than are free with `:no_hole`, and
+  otherwise `:pinned` if no stretch will do. Asking how many frames it would copy gives the same
+  refusals, and changes nothing.
