@@ -68,6 +68,21 @@ pub fn Ledger.is_live(self, records: [u8], block: Block) -> Bool {
     and record.get(records, block.slot, :frames) == block.frames
 }
 
+pub fn Ledger.is_pinned(self, records: [u8], block: Block) -> Bool {
+  proved require @is_valid(records), @holds(records, block)
+  claim never panics
+  claim result == @pins(records, block)
+
+  record.is_pinned(records, block.slot)
+}
+
+pub fn Ledger.set_pinned(self, edit records: [u8], block: Block, is_pinned: Bool) {
+  proved require @is_valid(records), @holds(records, block)
+  claim never panics
+
+  record.set_pinned(edit records, block.slot, is_pinned)
+}
+
 // Returns the first block that has a frame at this offset or after it.
 pub fn Ledger.first_from(self, records: [u8], offset: Int) -> Block? {
   proved require @is_valid(records)
@@ -315,6 +330,7 @@ fn Ledger.insert_before(
 
   block = @write_block(edit records, @take_slot(records), offset, frames)
   record.set(edit records, block.slot, :hole, offset - hole_start(records, next))
+  record.set_pinned(edit records, block.slot, false)
   proof tree.survives_edits(was, view(records), @shape, tree.end)
   tree.insert(edit records, edit @shape, block.slot, :left, next)
   tree.set_hole(edit records, edit @shape, next, record.get(records, next, :offset) - block.end())
@@ -458,6 +474,7 @@ pub fn Ledger.divide(
   before = @write_block(edit records, block.slot, block.offset, from - block.offset)
   after = @write_block(edit records, @take_slot(records), to, block.end() - to)
   record.set(edit records, after.slot, :hole, to - from)
+  record.set_pinned(edit records, after.slot, record.is_pinned(records, before.slot))
   proof tree.survives_edits(was, view(records), @shape, tree.end)
   tree.insert(edit records, edit @shape, after.slot, :right, before.slot)
   proof {
@@ -485,7 +502,7 @@ fn Ledger.take_slot(edit self, records: [u8]) -> Slot {
   slot
 }
 
-// Gives the record a new serial, so that any older Block for it goes stale.
+// Gives the record a new serial, so that any older Block for it goes stale. Its pin stays.
 fn Ledger.write_block(
   edit self,
   edit records: [u8],
@@ -499,7 +516,8 @@ fn Ledger.write_block(
   claim self == Ledger { ..old self, last_serial: @last_serial } and @last_serial > old @last_serial
   claim result == Block { offset, frames, slot, serial: @last_serial, heap_id: @heap_id }
   claim record.is_readable(records) and view(records).links == was.links
-  claim view(records).entries == was.entries.with_item_at(slot, result.entry(was.entry(slot).hole))
+  claim view(records).entries
+    == was.entries.with_item_at(slot, result.entry(was.entry(slot).hole, was.entry(slot).is_pinned))
 
   @last_serial = Size.of(@last_serial + 1) else out_of_serials()
   record.set(edit records, slot, :offset, offset)

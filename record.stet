@@ -2,7 +2,7 @@
 // holds the records, so nothing that goes through this module can reach the audio.
 //
 //   0 offset    8 frames    16 hole    24 serial    32 widest (left, right)
-//   48 child (left, right)    56 parent    60 height (left, right)    62 mark
+//   48 child (left, right)    56 parent    60 height (left, right)    62 mark    63 pin
 
 part proofs/record
 
@@ -28,6 +28,7 @@ pub table Side | widest_at: Int | child_at: Int | height_at: Int {
 
 const parent_at = 56
 const mark_at = 62
+const pin_at = 63
 
 pub fn Side.other(self) -> Side {
   if self is :left { :right } else { :left }
@@ -55,6 +56,26 @@ pub inline fn set(edit records: [u8], slot: Slot, field: Field, value: Size) {
   claim entries(records) == was.with_item_at(slot, was[slot].replaced(field, value))
 
   records.store_le64(start(slot) + field.at, u64(value))
+  proof one_changed(old records, records, slot)
+}
+
+pub inline fn is_pinned(records: [u8], slot: Slot) -> Bool {
+  proved require slot < entries(records).size
+  claim never panics
+  claim result == entries(records)[slot].is_pinned
+
+  proof reads(records, slot)
+  records[start(slot) + pin_at] != 0
+}
+
+pub inline fn set_pinned(edit records: [u8], slot: Slot, pinned: Bool) {
+  proved require is_readable(records), slot < entries(records).size
+  spec was = entries(old records)
+  claim never panics
+  claim is_readable(records) and links(records) == links(old records)
+  claim entries(records) == was.with_item_at(slot, Entry { ..was[slot], is_pinned: pinned })
+
+  records[start(slot) + pin_at] = u8(pinned)
   proof one_changed(old records, records, slot)
 }
 

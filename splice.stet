@@ -148,6 +148,24 @@ pub fn AudioHeap.audio(self, block: Block) -> edit [u8] fails Refusal {
   @region[block.offset * @frame_size..block.end() * @frame_size]
 }
 
+// Keeps a block's audio where it is until it's unpinned. The block isn't used up, and any pieces
+// that are cut from it are pinned too. Pins aren't counted, so one `unpin` undoes any number of
+// these.
+pub fn AudioHeap.pin(edit self, block: Block) fails Refusal {
+  if not @is_live(block) { fail :stale_block }
+  @ledger.set_pinned(edit @region[@records_start..], block, true)
+}
+
+pub fn AudioHeap.unpin(edit self, block: Block) fails Refusal {
+  if not @is_live(block) { fail :stale_block }
+  @ledger.set_pinned(edit @region[@records_start..], block, false)
+}
+
+pub fn AudioHeap.is_pinned(self, block: Block) -> Bool fails Refusal {
+  if not @is_live(block) { fail :stale_block }
+  @ledger.is_pinned(@records(), block)
+}
+
 // Makes a block at the start of the lowest hole that's large enough. Its frames aren't cleared, so
 // they may still hold audio that was freed.
 pub fn AudioHeap.allocate(edit self, frames: Int) -> Block fails Refusal {

@@ -97,6 +97,9 @@ test "every call refuses a live block from a heap that has had just the same cal
   expect heap.trim_start(foreign, 1) fails :stale_block
   expect heap.trim_end(foreign, 1) fails :stale_block
   expect heap.consolidate([first, foreign]) fails :stale_block
+  expect heap.pin(foreign) fails :stale_block
+  expect heap.unpin(foreign) fails :stale_block
+  expect heap.is_pinned(foreign) fails :stale_block
   expect heap.snapshot() == before and twin.is_live(foreign)
 }
 
@@ -248,4 +251,41 @@ test "a consolidation that's refused changes nothing" {
   expect heap.consolidate([first, third, first]) fails :repeated_block
   expect heap.consolidate([first, third]) fails :no_hole
   expect heap.snapshot() == before
+}
+
+test "a pin needs no record, doesn't use up its block, and isn't counted" {
+  var heap = numbered_heap(6, 2)
+  (first, second) = heap.split(heap.allocate(6), 2)
+  before = heap.snapshot()
+  for _ in 0..each(1, 2) { heap.pin(first) }
+  expect heap.is_pinned(first) and not heap.is_pinned(second)
+  expect heap.block_from(0) == first and heap.audio(first) == [0, 1, 2, 3]
+
+  for _ in 0..each(1, 2) { heap.unpin(first) }
+  expect not heap.is_pinned(first) and heap.snapshot() == before
+}
+
+test "every piece that a cut leaves has the block's pin, whatever its record held before" {
+  var heap = numbered_heap(6, 2)
+  is_pinned = each(true, false)
+  block = heap.allocate(5)
+  earlier = heap.allocate(1)
+  heap.pin(if is_pinned { block } else { earlier })
+  heap.release(earlier)
+
+  from = each(0..=5)
+  pieces = heap.cut(block, from, each(from..=5))
+  for piece in [pieces.before, pieces.after].filter_map(piece => piece) {
+    expect heap.is_pinned(piece) == is_pinned
+  }
+}
+
+test "a new block doesn't get the pin of one that was released, which can't pin it either" {
+  var heap = numbered_heap(4, 1)
+  released = heap.allocate(4)
+  heap.pin(released)
+  heap.release(released)
+  successor = heap.allocate(4)
+  expect heap.pin(released) fails :stale_block
+  expect not heap.is_pinned(successor)
 }

@@ -24,7 +24,7 @@ pub fn reset(edit records: [u8], frames: Size) -> ProofOnly<Shape> {
   claim never panics
   claim is_tree(records, result) and result.order == [end]
   claim view(records).entries == view(old records).entries
-    .with_item_at(end, Entry { offset: frames, frames: 0, hole: frames, serial: 0 })
+    .with_item_at(end, Entry { ..record.blank_entry(), offset: frames, hole: frames })
 
   proof record.blank(records, end)
   record.set(edit records, end, :offset, frames)

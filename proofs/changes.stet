@@ -55,8 +55,8 @@ proof fn chain_grows(before: View, was: Ledger, after: View, now: Ledger, slot: 
   claim is_chained(after, now.shape, now.spares, now.vacant)
 }
 
-spec fn Block.entry(self, hole: Int) -> Entry {
-  Entry { offset: @offset, frames: @frames, hole, serial: @serial }
+spec fn Block.entry(self, hole: Int, is_pinned: Bool) -> Entry {
+  Entry { offset: @offset, frames: @frames, hole, serial: @serial, is_pinned }
 }
 
 // The entries, once the hole before one of them starts at this offset.
@@ -119,7 +119,7 @@ proof fn resize_lays_out(
   require shape.order == was.order, shape.ranks == was.ranks
   require from <= block.offset, block.end() <= before.entry(next).offset
   require after.entries == with_hole_from(before.entries, next, block.end())
-    .with_item_at(block.slot, block.entry(block.offset - from))
+    .with_item_at(block.slot, block.entry(block.offset - from, before.entry(block.slot).is_pinned))
 
   claim is_sound(after, shape)
 
@@ -149,7 +149,7 @@ proof fn insertion_lays_out(
     is_insertion(was, shape, block.slot, was.rank(next))
   require from <= block.offset, block.end() <= before.entry(next).offset
   require after.entries == with_hole_from(before.entries, next, block.end())
-    .with_item_at(block.slot, block.entry(block.offset - from))
+    .with_item_at(block.slot, block.entry(block.offset - from, false))
 
   claim is_sound(after, shape)
 
@@ -175,8 +175,8 @@ proof fn division_lays_out(
   require first.offset == whole.offset, first.end() <= second.offset, second.end() == whole.end()
   require after.entries
     == before.entries
-      .with_item_at(first.slot, first.entry(whole.hole))
-      .with_item_at(second.slot, second.entry(second.offset - first.end()))
+      .with_item_at(first.slot, first.entry(whole.hole, whole.is_pinned))
+      .with_item_at(second.slot, second.entry(second.offset - first.end(), whole.is_pinned))
 
   claim is_sound(after, shape)
 

@@ -34,6 +34,11 @@ pub spec fn Ledger.holds(self, records: [u8], block: Block) -> Bool {
     and entry.frames == block.frames
 }
 
+// The block is live and pinned.
+pub spec fn Ledger.pins(self, records: [u8], block: Block) -> Bool {
+  @holds(records, block) and view(records).entry(block.slot).is_pinned
+}
+
 // The block is from the past or from another heap, so this ledger won't give it out from now on.
 pub spec fn Ledger.is_past(self, block: Block) -> Bool {
   block.heap_id != @heap_id or block.serial <= @last_serial

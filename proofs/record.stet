@@ -3,7 +3,11 @@
 part of record
 
 // What a record says about its block.
-pub spec data Entry { offset: Int, frames: Int, hole: Int, serial: Int }
+pub spec data Entry { offset: Int, frames: Int, hole: Int, serial: Int, is_pinned: Bool }
+
+pub spec fn blank_entry() -> Entry {
+  Entry { offset: 0, frames: 0, hole: 0, serial: 0, is_pinned: false }
+}
 
 // Where a record is in the tree.
 pub spec data Links { parent: Int, left: Branch, right: Branch }
@@ -91,6 +95,7 @@ spec fn entry_at(records: [u8], slot: Int) -> Entry {
     frames: records.load_le64(slot * size + Field.frames.at),
     hole: records.load_le64(slot * size + Field.hole.at),
     serial: records.load_le64(slot * size + Field.serial.at),
+    is_pinned: records[slot * size + pin_at] != 0,
   }
 }
 
@@ -163,7 +168,7 @@ pub proof fn blank(records: [u8], slot: Int) {
 
   spec nothing = Branch { top: 0, height: 0, widest: 0 }
   claim is_readable(records)
-  claim entries(records)[slot] == Entry { offset: 0, frames: 0, hole: 0, serial: 0 }
+  claim entries(records)[slot] == blank_entry()
   claim links(records)[slot] == Links { parent: 0, left: nothing, right: nothing }
 }
 

@@ -56,9 +56,7 @@ spec fn no_branch() -> Branch { Branch { top: no_child, height: 0, widest: 0 } }
 
 pub spec fn View.has(self, slot: Int) -> Bool { 0 <= slot < @links.size }
 
-pub spec fn View.entry(self, slot: Int) -> Entry {
-  @entries.get(slot) else Entry { offset: 0, frames: 0, hole: 0, serial: 0 }
-}
+pub spec fn View.entry(self, slot: Int) -> Entry { @entries.get(slot) else record.blank_entry() }
 
 spec fn View.at(self, slot: Int) -> Links {
   @links.get(slot) else Links { parent: end, left: no_branch(), right: no_branch() }
