@@ -76,6 +76,28 @@ pub fn Ledger.is_pinned(self, records: [u8], block: Block) -> Bool {
   record.is_pinned(records, block.slot)
 }
 
+pub fn Ledger.is_any_pinned(self, records: [u8], pieces: [Block]) -> Bool {
+  proved require @is_valid(records), @holds_all(records, pieces)
+  claim never panics
+  claim result == any piece in pieces { @pins(records, piece) }
+
+  pieces.any(piece => @is_pinned(records, piece))
+}
+
+// Whether laying the pieces end to end from this offset would move one that's pinned.
+pub fn Ledger.would_move_a_pin(self, records: [u8], pieces: [Block], offset: Size) -> Bool {
+  proved require @is_valid(records), @holds_all(records, pieces)
+  claim never panics
+
+  var to = offset
+  for piece in pieces {
+    if piece.offset != to and @is_pinned(records, piece) { return true }
+    to += piece.frames
+  }
+
+  false
+}
+
 pub fn Ledger.set_pinned(self, edit records: [u8], block: Block, is_pinned: Bool) {
   proved require @is_valid(records), @holds(records, block)
   claim never panics
@@ -252,7 +274,8 @@ pub fn Ledger.allocate(edit self, edit records: [u8], frames: Size) -> Block {
   @insert_before(edit records, next, hole_start(records, next), frames)
 }
 
-// Replaces the pieces with one block, whose frames have to be free once they're gone.
+// Replaces the pieces with one block, whose frames have to be free once they're gone. It's pinned
+// if any piece was, and then it has to start where the first piece does.
 pub fn Ledger.join(
   edit self,
   edit records: [u8],
@@ -274,6 +297,9 @@ pub fn Ledger.join(
 
   claim @block_count == old @block_count - pieces.size + 1
   claim @free_frames == old @free_frames + total_frames(pieces) - frames
+
+  // The first piece's record is the one that's kept.
+  if @is_any_pinned(records, pieces) { @set_pinned(edit records, pieces[0], true) }
 
   for i in 1..pieces.size {
     invariant @follows(records, old self, old records)

@@ -7,7 +7,7 @@ const frame_size = 3
 // A frame that's in use. Its owner is a number that no other block has had.
 data Frame { owner: Int, bytes: List<u8> }
 
-type Model { frames: List<Frame?>, max_blocks: Int, last_owner: Int = 0 }
+type Model { frames: List<Frame?>, max_blocks: Int, last_owner: Int = 0, pinned: Set<Int> = Set() }
 
 fn Model.offsets(self, owner: Int) -> List<Int> {
   List.filled_by(@frames.size, i => i).filter(i => @frames[i]?.owner == owner)
@@ -26,6 +26,10 @@ fn Model.contents(self, owner: Int) -> List<List<u8>> {
   @offsets(owner).filter_map(i => @frames[i]?.bytes)
 }
 
+fn Model.is_pinned_at(self, offset: Int) -> Bool {
+  @frames[offset] is some(frame) and @pinned.has(frame.owner)
+}
+
 fn Model.lowest_hole(self, frames: Int) -> Int? {
   var run = 0
   for i, frame in @frames {
@@ -36,8 +40,9 @@ fn Model.lowest_hole(self, frames: Int) -> Int? {
   none
 }
 
-fn Model.put(edit self, offset: Int, contents: [List<u8>]) -> Int {
+fn Model.put(edit self, offset: Int, contents: [List<u8>], is_pinned: Bool = false) -> Int {
   @last_owner += 1
+  if is_pinned { @pinned.add(@last_owner) }
   for i, bytes in contents { @frames[offset + i] = Frame { owner: @last_owner, bytes } }
   @last_owner
 }
@@ -61,7 +66,14 @@ fn Model.cut(edit self, owner: Int, from: Int, to: Int) -> List<Int> {
   kept = [(0, from), (to, contents.size)].filter(((a, b)) => a < b)
   if @owners().size - 1 + kept.size > @max_blocks { fail Refusal.records_full }
   @clear(owner)
-  kept.map(((a, b)) => @put(start + a, contents[a..b]))
+  kept.map(((a, b)) => @put(start + a, contents[a..b], @pinned.has(owner)))
+}
+
+fn Model.set_pinned(edit self, owner: Int, is_pinned: Bool) -> List<Int> {
+  if @offsets(owner).is_empty() { fail Refusal.stale_block }
+  @pinned.retain(other => other != owner)
+  if is_pinned { @pinned.add(owner) }
+  []
 }
 
 fn Model.consolidate(edit self, pieces: [Int]) -> List<Int> {
@@ -75,10 +87,17 @@ fn Model.consolidate(edit self, pieces: [Int]) -> List<Int> {
   end = start + contents.size
   covered = @owners().filter(owner => @offsets(owner).any(i => start <= i < end))
   can_stay = end <= @frames.size and pieces.starts_with(covered)
-  offset = if can_stay { start } else { @lowest_hole(contents.size) else fail Refusal.no_hole }
+  place = if can_stay { start } else { @lowest_hole(contents.size) }
 
+  // Each pinned frame has to end up where it is now.
+  for i, source in pieces.flat_map(piece => @offsets(piece)) {
+    is_moved = place != source - i
+    if is_moved and @is_pinned_at(source) { fail Refusal.pinned }
+  }
+
+  offset = place else fail Refusal.no_hole
   for piece in pieces { @clear(piece) }
-  [@put(offset, contents)]
+  [@put(offset, contents, pieces.any(piece => @pinned.has(piece)))]
 }
 
 // The heap, the model, and every block that they've made, under its owner in the model.
@@ -122,6 +141,7 @@ fn Pair.expect_same(self) {
     block = @block(owner)
     expect @model.offsets(owner) == List.filled_by(block.frames, i => block.offset + i)
     expect @heap.audio(block) == @model.contents(owner).flatten()
+    expect @heap.is_pinned(block) == @model.pinned.has(owner)
     expect @heap.block_from(offset) == block and @heap.block_from(block.end() - 1) == block
     offset = block.end()
   }
@@ -178,6 +198,18 @@ fn Pair.cut(edit self, edit rng: random.Rng) {
   )
 }
 
+fn Pair.set_pinned(edit self, edit rng: random.Rng, is_pinned: Bool) {
+  owner = @pick(edit rng) else return
+  block = @block(owner)
+  @both(
+    (edit model) => model.set_pinned(owner, is_pinned),
+    (edit heap) => {
+      if is_pinned { heap.pin(block) } else { heap.unpin(block) }
+      []
+    },
+  )
+}
+
 // Joins a run of neighbors, and then a few pieces from anywhere.
 fn Pair.consolidate(edit self, edit rng: random.Rng) {
   live = @model.owners()
@@ -195,7 +227,9 @@ test "the heap agrees with an owner for every frame" (seed: u32) {
   set_time_limit(120s)
   var rng = random.new(seed)
   var pair = Pair.new(1 + rng.below(80), 1 + rng.below(24))
+  uses_pins = rng.below(3) > 0
   for _ in 0..120 {
+    if uses_pins and rng.below(4) == 0 { pair.set_pinned(edit rng, rng.below(3) == 0) }
     match rng.below(9) {
       0..=1 => pair.allocate(edit rng)
       2 => pair.release(edit rng)

@@ -24,6 +24,7 @@ pub table Refusal | message: Str {
   repeated_block  | "a piece is listed twice"
   no_hole         | "no hole is large enough"
   records_full    | "there's no room for another block's record"
+  pinned          | "a pinned block would have to move"
 }
 
 Refusal is Shown {
@@ -360,9 +361,12 @@ pub fn AudioHeap.trim_end(edit self, block: Block, frames: Int) -> Block fails R
 // The block starts where the first piece does if there's room: that piece stays, those that follow
 // it in order slide down over the holes between them, and any others are copied in behind. So
 // pieces that are adjacent and in order aren't copied at all. Otherwise they're all copied to the
-// lowest hole that holds them.
+// lowest hole that holds them. It's refused if that would move a pinned piece, and the block is
+// pinned if any piece was.
 pub fn AudioHeap.consolidate(edit self, pieces: [Block]) -> Block fails Refusal {
   spec total = pieces.sum(piece => piece.frames)
+  spec may_stay =
+    (old self).are_pieces(pieces) and (old self).keeps_pins_at(pieces, pieces[0].offset)
   claim never allocates
   claim never panics except [ledger.out_of_serials]
   claim terminates
@@ -383,13 +387,19 @@ pub fn AudioHeap.consolidate(edit self, pieces: [Block]) -> Block fails Refusal 
     }
   }
 
-  claim if (old self).are_pieces(pieces) and total <= (old self).largest_hole() { succeeds }
-  claim if (old self).are_pieces(pieces) and (old self).can_close_up(pieces) {
+  // No pinned piece is moved.
+  claim if succeeds { (old self).keeps_pins_at(pieces, result.offset) }
+
+  claim if (old self).are_pieces(pieces) and total <= (old self).largest_hole() {
+    succeeds or (old self).has_any_pin(pieces)
+  }
+
+  claim if may_stay and (old self).can_close_up(pieces) {
     succeeds and result.offset == pieces[0].offset
   }
 
   claim every leading in 1..=pieces.size {
-    if (old self).are_pieces(pieces) and (old self).has_room_behind(pieces, leading) {
+    if may_stay and (old self).has_room_behind(pieces, leading) {
       succeeds and result.offset == pieces[0].offset
     }
   }
@@ -432,8 +442,13 @@ pub fn AudioHeap.consolidate(edit self, pieces: [Block]) -> Block fails Refusal 
   offset = if @ledger.room_in_place(@records(), pieces) >= frames {
     pieces[0].offset
   } else {
-    @ledger.lowest_hole(@records(), frames) else fail :no_hole
+    @ledger.lowest_hole(@records(), frames) else {
+      // No hole would help a piece that's pinned.
+      fail if @ledger.is_any_pinned(@records(), pieces) { :pinned } else { :no_hole }
+    }
   }
+
+  if @ledger.would_move_a_pin(@records(), pieces, offset) { fail :pinned }
 
   proof if offset != pieces[0].offset { is_lowest_in_heap(self, offset, frames) }
   prove @ledger.is_free_but_for(@records(), pieces, offset, offset + frames)
@@ -536,6 +551,20 @@ pub spec fn AudioHeap.refuses_for_good(self, block: Block) -> Bool {
 
 pub spec fn AudioHeap.id(self) -> Int { @ledger.id() }
 
+// The block is live and pinned.
+pub spec fn AudioHeap.has_pin(self, block: Block) -> Bool { @ledger.pins(@records(), block) }
+
+spec fn AudioHeap.has_any_pin(self, blocks: [Block]) -> Bool {
+  any block in blocks { @has_pin(block) }
+}
+
+// If the pieces are laid end to end from this offset, each pinned one is where it already was.
+spec fn AudioHeap.keeps_pins_at(self, pieces: [Block], offset: Int) -> Bool {
+  every i, piece in pieces {
+    if @has_pin(piece) { piece.offset == offset + ledger.total_frames(pieces[..i]) }
+  }
+}
+
 spec fn listed(piece: Block?) -> [Block] {
   if piece is some(block) { [block] } else { [] }
 }
@@ -562,7 +591,10 @@ spec fn AudioHeap.is_true_of_join(self, refusal: Refusal, pieces: [Block]) -> Bo
     :bad_size => pieces.is_empty()
     :stale_block => any piece in pieces { not @is_live(piece) }
     :repeated_block => not ledger.are_distinct(pieces)
-    :no_hole => @are_pieces(pieces) and pieces.sum(piece => piece.frames) > @largest_hole()
+    :pinned => @are_pieces(pieces) and @has_any_pin(pieces)
+    :no_hole => @are_pieces(pieces)
+      and not @has_any_pin(pieces)
+      and pieces.sum(piece => piece.frames) > @largest_hole()
     else => false
   }
 }

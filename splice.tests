@@ -289,3 +289,94 @@ test "a new block doesn't get the pin of one that was released, which can't pin 
   expect heap.pin(released) fails :stale_block
   expect not heap.is_pinned(successor)
 }
+
+// A numbered heap that has just these blocks, each given by its offset and frames.
+fn heap_with(capacity: Int, max_blocks: Int, layout: [(Int, Int)]) -> (AudioHeap, List<Block>) {
+  var heap = numbered_heap(capacity, max_blocks), blocks = List<Block>()
+  var rest = heap.allocate(capacity)
+  for (offset, frames) in layout[..layout.size - 1] {
+    (block, after) = heap.split(heap.trim_start(rest, offset - rest.offset), frames)
+    blocks.push(block)
+    rest = after
+  }
+
+  (offset, frames) = layout[layout.size - 1]
+  last = heap.trim_start(rest, offset - rest.offset)
+  blocks.push(heap.trim_end(last, last.frames - frames))
+  (heap, blocks)
+}
+
+// It has holes of 10, 5, 10 and 10 frames, one after each block.
+fn scattered_heap() -> (AudioHeap, Block, Block, Block, Block) {
+  (heap, blocks) = heap_with(100, 8, [(0, 10), (20, 30), (55, 5), (70, 20)])
+  (heap, blocks[0], blocks[1], blocks[2], blocks[3])
+}
+
+// The bytes that a numbered heap starts with in a block's frames.
+fn numbers_of(block: Block) -> List<u8> {
+  List.filled_by(2 * block.frames, i => u8(2 * block.offset + i))
+}
+
+fn span(block: Block) -> (Int, Int) { (block.offset, block.frames) }
+
+test "pinned pieces close up only once the one that slides is unpinned" {
+  var (heap, _, b, _, _) = scattered_heap()
+  heap.pin(b)
+  (first, second) = heap.hollow(b, 10, 20)
+  expect span(first) == (20, 10) and span(second) == (40, 10)
+  expect heap.is_pinned(first) and heap.is_pinned(second)
+  before = heap.snapshot()
+  expect heap.consolidate([first, second]) fails :pinned
+  expect heap.snapshot() == before
+
+  heap.unpin(second)
+  joined = heap.consolidate([first, second])
+  expect span(joined) == (20, 20) and heap.is_pinned(joined)
+
+  heap.release(joined)
+  successor = heap.allocate(20)
+  expect span(successor) == (10, 20) and not heap.is_pinned(successor)
+}
+
+test "the halves of a pinned block can be rejoined, but not swapped" {
+  var (heap, _, b, _, _) = scattered_heap()
+  heap.pin(b)
+  (first, second) = heap.split(b, 10)
+  expect heap.pin(b) fails :stale_block
+  expect heap.unpin(b) fails :stale_block
+  expect heap.is_pinned(b) fails :stale_block
+  expect heap.consolidate([second, first]) fails :pinned
+
+  joined = heap.consolidate([first, second])
+  expect span(joined) == (20, 30) and heap.is_pinned(joined)
+}
+
+test "a pinned piece can be added to, but not added to another" {
+  var (heap, a, _, c, _) = scattered_heap()
+  heap.pin(c)
+  expect heap.consolidate([a, c]) fails :pinned
+  expect heap.is_live(c) and heap.is_pinned(c)
+
+  joined = heap.consolidate([c, a])
+  expect span(joined) == (55, 15) and heap.is_pinned(joined)
+  expect heap.audio(joined) == numbers_of(c) + numbers_of(a)
+}
+
+test "a later piece that's pinned and doesn't move pins the result" {
+  var (heap, blocks) = heap_with(6, 3, [(0, 1), (1, 2), (4, 1)])
+  heap.pin(blocks[1])
+  joined = heap.consolidate(blocks[..each(2, 3)])
+  expect joined.offset == 0 and heap.is_pinned(joined)
+}
+
+test "a pin is blamed after a repeat and ahead of having no hole, and only if it's a piece's" {
+  var (heap, a, b, _, d) = scattered_heap()
+  heap.pin(b)
+  expect heap.consolidate([a, d]) fails :no_hole
+
+  heap.pin(each(a, d))
+  before = heap.snapshot()
+  expect heap.consolidate([a, d, a]) fails :repeated_block
+  expect heap.consolidate([a, d]) fails :pinned
+  expect heap.snapshot() == before
+}
