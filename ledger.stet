@@ -22,6 +22,9 @@ Block is Equal
 // The position just past its last frame.
 pub fn Block.end(self) -> Int { @offset + @frames }
 
+// The frames between two offsets, of which `owned` are in blocks.
+pub data Stretch { from: Size, to: Size, owned: Size }
+
 // The serial of the end, and of a vacant record. No Block has it.
 const no_serial = 0
 
@@ -157,6 +160,36 @@ pub fn Ledger.lowest_hole(self, records: [u8], frames: Size) -> Size? {
   }
 
   hole_start(records, next)
+}
+
+// Of the stretches from one hole to another that have this many free frames and no pinned block,
+// returns the one whose blocks have the fewest frames, and the lowest on a tie. No hole may be that
+// large by itself. It passes each record at most twice.
+pub fn Ledger.cheapest_stretch(self, records: [u8], frames: Size) -> Stretch? {
+  proved require @is_valid(records), frames > widest(records)
+
+  // The stretch in hand runs from the hole before `first` to the hole before `last`. Those may be
+  // empty, but then a stretch with a block less is as good, and is found too.
+  var first = tree.first_from(records, @shape, 0), last = first, owned: Size = 0
+  var best: Stretch? = none
+  loop {
+    from = hole_start(records, first)
+    to = record.get(records, last, :offset)
+    if to - from - owned >= frames {
+      if not (best is some(lower) and lower.owned <= owned) { best = Stretch { from, to, owned } }
+      owned -= record.get(records, first, :frames)
+      first = tree.next(records, @shape, first)
+    } else if last == tree.end {
+      return best
+    } else if record.is_pinned(records, last) {
+      last = tree.next(records, @shape, last)
+      first = last
+      owned = 0
+    } else {
+      owned += record.get(records, last, :frames)
+      last = tree.next(records, @shape, last)
+    }
+  }
 }
 
 // Whether a block is listed twice. It leaves the records as they were.

@@ -100,6 +100,29 @@ fn Model.consolidate(edit self, pieces: [Int]) -> List<Int> {
   [@put(offset, contents, pieces.any(piece => @pinned.has(piece)))]
 }
 
+// Tries every pair of holes, and returns the offsets of the frames in the best stretch. There are
+// none if a hole is large enough already.
+fn Model.best_stretch(self, frames: Int) -> List<Int> {
+  all = List.filled_by(@frames.size, i => i)
+  free = all.filter(i => @frames[i] is none)
+  if frames < 1 { fail Refusal.bad_size }
+  if frames > free.size { fail Refusal.no_hole }
+  if @lowest_hole(frames) is not none { return [] }
+
+  var stretches = List<List<Int>>()
+  for first in free.filter(i => not free.has(i - 1)) {
+    for last in free.filter(i => i > first and not free.has(i + 1)) {
+      stretch = all[first..last + 1]
+      has_enough = stretch.size - @owned_in(stretch) >= frames
+      if has_enough and not stretch.any(i => @is_pinned_at(i)) { stretches.push(stretch) }
+    }
+  }
+
+  stretches.min_by(stretch => (@owned_in(stretch), stretch[0])) else fail Refusal.pinned
+}
+
+fn Model.owned_in(self, stretch: [Int]) -> Int { stretch.count(i => @frames[i] is not none) }
+
 // The heap, the model, and every block that they've made, under its owner in the model.
 type Pair { heap: AudioHeap, model: Model, blocks: Map<Int, Block> = Map() }
 
@@ -223,6 +246,25 @@ fn Pair.consolidate(edit self, edit rng: random.Rng) {
   @both((edit model) => model.consolidate(owners), (edit heap) => [heap.consolidate(pieces)])
 }
 
+// Usually asks for more than any hole has, and for no more than is free.
+fn Pair.pick_room(self, edit rng: random.Rng) -> Int {
+  least = if rng.below(8) == 0 { -1 } else { @heap.largest_hole() }
+  least + rng.below(@heap.free_frames() + 2 - least)
+}
+
+fn Pair.expect_same_cost(self, frames: Int) {
+  stretch = @model.best_stretch(frames) catch expected {
+    _ = @heap.cost_of_room(frames) catch actual {
+      expect actual == expected
+      return
+    }
+
+    panic("the heap should have refused: {expected}")
+  }
+
+  expect @heap.cost_of_room(frames) == @model.owned_in(stretch)
+}
+
 test "the heap agrees with an owner for every frame" (seed: u32) {
   set_time_limit(120s)
   var rng = random.new(seed)
@@ -238,5 +280,6 @@ test "the heap agrees with an owner for every frame" (seed: u32) {
     }
 
     pair.expect_same()
+    pair.expect_same_cost(pair.pick_room(edit rng))
   }
 }

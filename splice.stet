@@ -6,7 +6,7 @@
 pub module
 
 import clock
-import ./ledger { Ledger }
+import ./ledger { Ledger, Stretch }
 import ./record
 
 part proofs/splice
@@ -457,6 +457,19 @@ pub fn AudioHeap.consolidate(edit self, pieces: [Block]) -> Block fails Refusal 
   gather(edit @region[..@records_start], @frame_size, pieces, offset)
   prove @region[@records_start..] == old @region[@records_start..]
   @ledger.join(edit @region[@records_start..], pieces, offset, frames)
+}
+
+// How many frames it would take copying to make a hole of at least this many.
+pub fn AudioHeap.cost_of_room(self, frames: Int) -> Size fails Refusal {
+  @stretch_to_clear(frames)?.owned else 0
+}
+
+// The stretch whose blocks have to slide down to make room, or none if there's room already.
+fn AudioHeap.stretch_to_clear(self, frames: Int) -> Stretch? fails Refusal {
+  if frames < 1 { fail :bad_size }
+  if frames > @free_frames() { fail :no_hole }
+  if frames <= @largest_hole() { return none }
+  @ledger.cheapest_stretch(@records(), frames) else fail :pinned
 }
 
 fn are_adjacent(pieces: [Block]) -> Bool {

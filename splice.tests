@@ -380,3 +380,15 @@ test "a pin is blamed after a repeat and ahead of having no hole, and only if it
   expect heap.consolidate([a, d]) fails :pinned
   expect heap.snapshot() == before
 }
+
+test "the cost of room is that of the cheapest stretch with no pinned block" {
+  var (heap, _, _, c, _) = scattered_heap()
+  expect [10, 11, 15, 16, 21, 26, 35].map(frames => heap.cost_of_room(frames))
+    == [0, 5, 5, 20, 25, 55, 55]
+
+  heap.pin(c)
+  expect [10, 15, 20].map(frames => heap.cost_of_room(frames)) == [0, 20, 20]
+  expect heap.cost_of_room(each(21, 35)) fails :pinned
+  expect heap.cost_of_room(each(0, Int.min_value())) fails :bad_size
+  expect heap.cost_of_room(each(36, Int.max_value())) fails :no_hole
+}
