@@ -5,8 +5,8 @@ import ./tree { Shape, View, view }
 
 part proofs/ledger, proofs/changes, proofs/joining
 
-// A run of frames in a heap. It's good until the block is cut, rejoined or released, and the heap
-// refuses it from then on. Other heaps always refuse it.
+// A run of frames in a heap. It's good until the block is cut, rejoined, moved or released, and the
+// heap refuses it from then on. Other heaps always refuse it.
 pub type Block {
   // The position of its first frame in the heap.
   pub readonly offset: Size,
@@ -445,11 +445,12 @@ pub fn Ledger.release(edit self, edit records: [u8], block: Block) {
   proof unfold @is_valid(records)
 }
 
-// Moves a block's edges to `from` and `to`, which are offsets in the heap. It can only gain frames
-// at its end, and those have to be free.
+// Moves a block's edges to `from` and `to`, which are offsets in the heap. Any frames that it gains
+// or passes over have to be free.
 pub fn Ledger.resize(edit self, edit records: [u8], block: Block, from: Size, to: Size) -> Block {
   proved require @is_valid(records), @holds(records, block)
-  proved require block.offset <= from < to, @can_reach(records, block, to)
+  proved require from < to, @can_reach(records, block, to)
+  proved require block.offset <= from or @is_free(records, from, block.offset)
   spec was = view(old records)
   claim never panics except [out_of_serials]
   claim terminates

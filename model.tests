@@ -123,6 +123,21 @@ fn Model.best_stretch(self, frames: Int) -> List<Int> {
 
 fn Model.owned_in(self, stretch: [Int]) -> Int { stretch.count(i => @frames[i] is not none) }
 
+// Returns each owner that moved, and then its new one.
+fn Model.make_room(edit self, frames: Int) -> List<Int> {
+  stretch = @best_stretch(frames)
+  moving = @owners().filter(owner => stretch.has(@offsets(owner)[0]))
+  contents = moving.map(owner => @contents(owner))
+  for owner in moving { @clear(owner) }
+
+  var report = List<Int>()
+  for i, owner in moving {
+    report.extend([owner, @put(stretch[0] + contents[..i].flatten().size, contents[i])])
+  }
+
+  report
+}
+
 // The heap, the model, and every block that they've made, under its owner in the model.
 type Pair { heap: AudioHeap, model: Model, blocks: Map<Int, Block> = Map() }
 
@@ -135,7 +150,7 @@ fn Pair.new(capacity: Int, max_blocks: Int) -> Pair {
 
 fn Pair.block(self, owner: Int) -> Block { @blocks.get(owner) else panic("it was made") }
 
-// Makes a call on each, and expects the same refusal or the same number of new blocks.
+// Makes a call on each, and expects the same refusal or the same blocks, new or old.
 fn Pair.both(
   edit self,
   on_model: fn(edit Model) -> List<Int> fails Refusal,
@@ -152,7 +167,7 @@ fn Pair.both(
 
   blocks = on_heap(edit @heap)
   expect blocks.size == owners.size
-  for i, owner in owners { @blocks[owner] = blocks[i] }
+  for i, owner in owners { expect @blocks.get_or_insert(owner, blocks[i]) == blocks[i] }
 }
 
 fn Pair.expect_same(self) {
@@ -252,6 +267,14 @@ fn Pair.pick_room(self, edit rng: random.Rng) -> Int {
   least + rng.below(@heap.free_frames() + 2 - least)
 }
 
+fn Pair.make_room(edit self, edit rng: random.Rng) {
+  frames = @pick_room(edit rng)
+  @both(
+    (edit model) => model.make_room(frames),
+    (edit heap) => heap.make_room(frames).flat_map(move => [move.original, move.replacement]),
+  )
+}
+
 fn Pair.expect_same_cost(self, frames: Int) {
   stretch = @model.best_stretch(frames) catch expected {
     _ = @heap.cost_of_room(frames) catch actual {
@@ -272,10 +295,11 @@ test "the heap agrees with an owner for every frame" (seed: u32) {
   uses_pins = rng.below(3) > 0
   for _ in 0..120 {
     if uses_pins and rng.below(4) == 0 { pair.set_pinned(edit rng, rng.below(3) == 0) }
-    match rng.below(9) {
+    match rng.below(10) {
       0..=1 => pair.allocate(edit rng)
       2 => pair.release(edit rng)
       3..=4 => pair.consolidate(edit rng)
+      5 => pair.make_room(edit rng)
       else => pair.cut(edit rng)
     }
 

@@ -16,10 +16,13 @@ pub type Block = ledger.Block
 // What's left of a block on each side of a cut. A side is none if the cut reached that edge.
 pub data Pieces { before: Block?, after: Block? }
 
+// A block that was used up by being moved, and the one that has its audio now.
+pub data Move { original: Block, replacement: Block }
+
 // Why a call was refused. A refused call changes nothing.
 pub table Refusal | message: Str {
   bad_size        | "a size is too small or too large"
-  stale_block     | "the block has been cut, rejoined or released, or is another heap's"
+  stale_block     | "the block has been cut, rejoined, moved or released, or is another heap's"
   out_of_range    | "a position is out of range for the block"
   repeated_block  | "a piece is listed twice"
   no_hole         | "no hole is large enough"
@@ -116,7 +119,7 @@ pub proof fn free_frames_make_a_hole(heap: AudioHeap, from: Size, to: Int) {
   ledger.is_within_widest(heap.ledger, heap.records(), from, to)
 }
 
-// Whether a block is one that this heap returned, and hasn't been cut, rejoined or released.
+// Whether a block is one that this heap returned, and hasn't been used up.
 pub fn AudioHeap.is_live(self, block: Block) -> Bool {
   claim never panics
   claim result == @ledger.holds(@records(), block)
@@ -459,7 +462,24 @@ pub fn AudioHeap.consolidate(edit self, pieces: [Block]) -> Block fails Refusal 
   @ledger.join(edit @region[@records_start..], pieces, offset, frames)
 }
 
-// How many frames it would take copying to make a hole of at least this many.
+// Makes a hole of at least this many frames, if there isn't one, and returns the blocks that it
+// moved in order of offset. It never needs a spare record.
+//
+// It picks a stretch from one hole to another that has enough free frames and no pinned block, and
+// slides that stretch's blocks down to its start. It picks the one with the fewest frames to copy,
+// and the lowest on a tie.
+pub fn AudioHeap.make_room(edit self, frames: Int) -> List<Move> fails Refusal {
+  stretch = @stretch_to_clear(frames) else return []
+  var moves = List<Move>(), to = stretch.from
+  while @block_from(to) is some(original) and original.offset < stretch.to {
+    moves.push(Move { original, replacement: @slide(original, to) })
+    to += original.frames
+  }
+
+  moves
+}
+
+// How many frames `make_room` would copy. It's refused just when that would be.
 pub fn AudioHeap.cost_of_room(self, frames: Int) -> Size fails Refusal {
   @stretch_to_clear(frames)?.owned else 0
 }
@@ -470,6 +490,12 @@ fn AudioHeap.stretch_to_clear(self, frames: Int) -> Stretch? fails Refusal {
   if frames > @free_frames() { fail :no_hole }
   if frames <= @largest_hole() { return none }
   @ledger.cheapest_stretch(@records(), frames) else fail :pinned
+}
+
+// Moves a block down over free frames.
+fn AudioHeap.slide(edit self, block: Block, to: Size) -> Block {
+  gather(edit @region[..@records_start], @frame_size, [block], to)
+  @ledger.resize(edit @region[@records_start..], block, to, to + block.frames)
 }
 
 fn are_adjacent(pieces: [Block]) -> Bool {

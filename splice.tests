@@ -392,3 +392,73 @@ test "the cost of room is that of the cheapest stretch with no pinned block" {
   expect heap.cost_of_room(each(0, Int.min_value())) fails :bad_size
   expect heap.cost_of_room(each(36, Int.max_value())) fails :no_hole
 }
+
+// Makes room in a numbered heap, and expects just these blocks to move, with their audio, to these
+// offsets. Returns their replacements.
+fn AudioHeap.expect_moves(edit self, frames: Int, moved: [Block], offsets: [Int]) -> List<Block> {
+  counts = (@block_count(), @free_frames())
+  expect @cost_of_room(frames) == moved.sum(block => block.frames)
+  moves = @make_room(frames)
+  expect moves.map(move => move.original) == moved
+  expect moves.map(move => move.replacement.offset) == offsets
+  for Move { original, replacement } in moves {
+    expect not @is_live(original) and @audio(replacement) == numbers_of(original)
+  }
+
+  expect @largest_hole() >= frames and (@block_count(), @free_frames()) == counts
+  moves.map(move => move.replacement)
+}
+
+test "making room changes nothing if there's a hole already, or if it's refused" {
+  var (heap, _, _, c, _) = scattered_heap()
+  heap.pin(c)
+  before = heap.snapshot()
+  _ = heap.expect_moves(10, [], [])
+  expect heap.make_room(each(0, Int.min_value())) fails :bad_size
+  expect heap.make_room(each(36, Int.max_value())) fails :no_hole
+  expect heap.make_room(21) fails :pinned
+  expect heap.snapshot() == before
+}
+
+test "making room moves only the cheapest stretch's blocks" {
+  var (heap, a, b, c, d) = scattered_heap()
+  _ = heap.expect_moves(15, [c], [50])
+  for block in [a, b, d] { expect heap.audio(block) == numbers_of(block) }
+  expect span(heap.allocate(15)) == (55, 15)
+}
+
+test "room that's made lets a consolidation through" {
+  var (heap, a, b, c, d) = scattered_heap()
+  expect heap.consolidate([a, d]) fails :no_hole
+  moved = heap.expect_moves(30, [b, c, d], [10, 40, 45])
+  joined = heap.consolidate([a, moved[2]])
+  expect span(joined) == (65, 30) and heap.audio(joined) == numbers_of(a) + numbers_of(d)
+}
+
+test "making room goes around a pinned block" {
+  var (heap, _, _, c, d) = scattered_heap()
+  heap.pin(c)
+  _ = heap.expect_moves(15, [d], [60])
+  expect heap.is_pinned(c) and heap.audio(c) == numbers_of(c)
+}
+
+test "a block that's unpinned can be moved again" {
+  var (heap, _, _, c, d) = scattered_heap()
+  heap.pin(c)
+  heap.pin(c)
+  heap.unpin(c)
+  _ = heap.expect_moves(21, [c, d], [50, 55])
+}
+
+test "making room takes the lower stretch on a tie, and needs no record" {
+  var (heap, blocks) = heap_with(10, 2, [(2, 2), (6, 2)])
+  _ = heap.expect_moves(4, [blocks[0]], [0])
+  heap.pin(blocks[1])
+  expect heap.is_pinned(blocks[1])
+}
+
+test "adjacent blocks slide over a hole that's smaller than they are, and stay separate" {
+  var (heap, blocks) = heap_with(9, 2, [(1, 4), (5, 3)])
+  _ = heap.expect_moves(2, blocks, [0, 4])
+  expect heap.layout() == [(0, 4), (4, 3)]
+}
