@@ -1,4 +1,4 @@
-// Times the calls that only touch records, in heaps of few blocks and of many.
+// Times the calls that only touch records, and making room, in heaps of few blocks and of many.
 import random
 import splice { AudioHeap, Block }
 
@@ -47,6 +47,22 @@ fn run_round(edit heap: AudioHeap, edit totals: Map<Text, Duration>, edit rng: r
   for (_, after) in halves { heap.release(after) }
 }
 
+// Gathers all the free frames, which is the most that making room can have to do. The records are
+// used in a random order, so that neighbors in the heap aren't neighbors among the records.
+fn time_making_room(count: Int, edit rng: random.Rng) {
+  var heap = AudioHeap.new(count * block_frames, 4, count), totals = Map<Text, Duration>()
+  var blocks = List.filled_by(count, _ => heap.allocate(block_frames))
+  rng.shuffle(edit blocks)
+  for block in blocks { heap.release(block) }
+  for block in List.filled_by(count, _ => heap.allocate(block_frames)) {
+    heap.audio(heap.trim_end(block, 8)).fill(1)
+  }
+
+  timed(edit totals, "cost of room", () => { _ = heap.cost_of_room(heap.free_frames() / 100) })
+  timed(edit totals, "make room", () => { _ = heap.make_room(heap.free_frames()) })
+  for name, total in totals { Console.print("  {name} {total}") }
+}
+
 fn main() {
   calls = 2_000_000
   var rng = random.new(1)
@@ -58,5 +74,7 @@ fn main() {
     for name, total in totals {
       Console.print("  {name.pad_end(8)} {total.micros() * 1000 / calls} ns a call")
     }
+
+    time_making_room(count, edit rng)
   }
 }

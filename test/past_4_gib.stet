@@ -1,5 +1,5 @@
-// Cuts and rejoins takes that lie on both sides of the 4 GiB mark, and of frame 2^32. Only the
-// pages near those are touched, so this needs little memory.
+// Cuts, rejoins and moves takes that lie on both sides of the 4 GiB mark, and of frame 2^32. Only
+// the pages near those are touched, so this needs little memory.
 import splice { AudioHeap, Block }
 
 // The frames in a take.
@@ -55,9 +55,22 @@ fn edit_takes(frame_size: Int, far: Int) {
   _ = rejoin(edit heap, [picked, head], 0, "moved to a low hole")
 }
 
+// The heap has a long block that's never touched, and then a take with a short hole on each side.
+fn slide_take(frame_size: Int, far: Int) {
+  var heap = AudioHeap.new(far + length + 100, frame_size, 2)
+  _ = heap.allocate(far)
+  high = heap.trim_start(record_take(edit heap, 0), 100)
+  audio = copy heap.audio(high)
+  [move] = heap.make_room(200) else panic("just the take should have moved")
+  check(heap, move.replacement, far, audio, "slid down")
+}
+
 fn main() {
   for frame_size in [6, 1] {
     mark = (1 << 32) / frame_size
-    for far in [mark - length / 2, mark + 12_345] { edit_takes(frame_size, far) }
+    for far in [mark - length / 2, mark + 12_345] {
+      edit_takes(frame_size, far)
+      slide_take(frame_size, far)
+    }
   }
 }
