@@ -3,7 +3,7 @@
 import ./record { Entry, Slot }
 import ./tree { Shape, View, view }
 
-part proofs/ledger, proofs/changes, proofs/joining
+part proofs/ledger, proofs/changes, proofs/joining, proofs/room
 
 // A run of frames in a heap. It's good until the block is cut, rejoined, moved or released, and the
 // heap refuses it from then on. Other heaps always refuse it.
@@ -82,7 +82,7 @@ pub fn Ledger.is_pinned(self, records: [u8], block: Block) -> Bool {
 pub fn Ledger.is_any_pinned(self, records: [u8], pieces: [Block]) -> Bool {
   proved require @is_valid(records), @holds_all(records, pieces)
   claim never panics
-  claim result == any piece in pieces { @pins(records, piece) }
+  claim result == @pins_any(records, pieces)
 
   pieces.any(piece => @is_pinned(records, piece))
 }
@@ -90,10 +90,19 @@ pub fn Ledger.is_any_pinned(self, records: [u8], pieces: [Block]) -> Bool {
 // Whether laying the pieces end to end from this offset would move one that's pinned.
 pub fn Ledger.would_move_a_pin(self, records: [u8], pieces: [Block], offset: Size) -> Bool {
   proved require @is_valid(records), @holds_all(records, pieces)
+  proved require offset + total_frames(pieces) <= capacity(records)
   claim never panics
+  claim result == not @keeps_pins_at(records, pieces, offset)
 
+  proof unfold @is_valid(records)
+  prove every i in 0..=pieces.size { total_frames(pieces[..i]) <= total_frames(pieces) }
   var to = offset
-  for piece in pieces {
+  for done, piece in pieces {
+    invariant to == offset + total_frames(pieces[..done])
+    invariant every i in 0..done {
+      if @pins(records, pieces[i]) { pieces[i].offset == offset + total_frames(pieces[..i]) }
+    }
+
     if piece.offset != to and @is_pinned(records, piece) { return true }
     to += piece.frames
   }
@@ -103,9 +112,22 @@ pub fn Ledger.would_move_a_pin(self, records: [u8], pieces: [Block], offset: Siz
 
 pub fn Ledger.set_pinned(self, edit records: [u8], block: Block, is_pinned: Bool) {
   proved require @is_valid(records), @holds(records, block)
+  spec was = view(old records)
   claim never panics
+  claim @follows(records, self, old records) and widest(records) == widest(old records)
+  claim every other: Block { @holds(records, other) == @holds(old records, other) }
+  claim every other: Block {
+    @pins(records, other) == if other == block { is_pinned } else { @pins(old records, other) }
+  }
 
+  proof unfold @is_valid(records)
   record.set_pinned(edit records, block.slot, is_pinned)
+  proof {
+    tree.survives_edits(was, view(records), @shape, tree.end)
+    pinning_lays_out(was, view(records), @shape, block.slot, is_pinned)
+    chain_stays(was, self, view(records), @shape)
+    unfold @is_valid(records)
+  }
 }
 
 // Returns the first block that has a frame at this offset or after it.
@@ -166,28 +188,45 @@ pub fn Ledger.lowest_hole(self, records: [u8], frames: Size) -> Size? {
 // returns the one whose blocks have the fewest frames, and the lowest on a tie. No hole may be that
 // large by itself. It passes each record at most twice.
 pub fn Ledger.cheapest_stretch(self, records: [u8], frames: Size) -> Stretch? {
-  proved require @is_valid(records), frames > widest(records)
+  proved require @is_valid(records), frames > widest(records) >= 0
+  claim never panics
+  claim terminates
+  claim @is_cheapest(records, result, frames)
+
+  spec all = view(records)
 
   // The stretch in hand runs from the hole before `first` to the hole before `last`. Those may be
   // empty, but then a stretch with a block less is as good, and is found too.
   var first = tree.first_from(records, @shape, 0), last = first, owned: Size = 0
   var best: Stretch? = none
+  proof search_starts(self, records, first, frames)
   loop {
+    invariant @is_in_hand(records, first, last, frames)
+    invariant owned == owned_between(records, start(all.entry(first)), all.entry(last).offset)
+    invariant @is_cheapest_below(records, best, frames, start(all.entry(first)))
+    decreases 2 * @shape.order.size - @shape.rank(first) - @shape.rank(last)
+
+    proof measures(self, records, first, last, frames)
+    spec (old_first, old_last, old_best) = (first, last, best)
     from = hole_start(records, first)
     to = record.get(records, last, :offset)
     if to - from - owned >= frames {
       if not (best is some(lower) and lower.owned <= owned) { best = Stretch { from, to, owned } }
       owned -= record.get(records, first, :frames)
       first = tree.next(records, @shape, first)
+      proof search_drops_first(self, records, old_first, last, frames, old_best, best, first)
     } else if last == tree.end {
+      proof search_ends(self, records, from, frames, best)
       return best
     } else if record.is_pinned(records, last) {
       last = tree.next(records, @shape, last)
+      proof search_passes_pin(self, records, first, old_last, frames, best, last)
       first = last
       owned = 0
     } else {
       owned += record.get(records, last, :frames)
       last = tree.next(records, @shape, last)
+      proof search_takes_last(self, records, first, old_last, frames, last)
     }
   }
 }
@@ -319,6 +358,8 @@ pub fn Ledger.join(
   require pieces.size > 0
   proved require @is_valid(records), @holds_all(records, pieces), are_distinct(pieces)
   proved require frames > 0, @is_free_but_for(records, pieces, offset, offset + frames)
+  proved require offset == pieces[0].offset or not @pins_any(records, pieces)
+  spec is_pinned = (old self).pins_any(old records, pieces)
   claim never panics except [out_of_serials]
   claim terminates
   claim @follows(records, old self, old records)
@@ -328,6 +369,7 @@ pub fn Ledger.join(
       == (other == result or (not pieces.has(other) and (old self).holds(old records, other)))
   }
 
+  claim @pins(records, result) == is_pinned and @keeps_pins(records, old self, old records)
   claim @block_count == old @block_count - pieces.size + 1
   claim @free_frames == old @free_frames + total_frames(pieces) - frames
 
@@ -339,6 +381,13 @@ pub fn Ledger.join(
     invariant every other: Block {
       @holds(records, other)
         == ((old self).holds(old records, other) and every j in 1..i { pieces[j] != other })
+    }
+
+    invariant every other: Block {
+      if @holds(records, other) {
+        @pins(records, other)
+          == if other == pieces[0] { is_pinned } else { (old self).pins(old records, other) }
+      }
     }
 
     invariant @free_frames == old @free_frames + total_frames(pieces[..i]) - pieces[0].frames
@@ -414,6 +463,7 @@ pub fn Ledger.release(edit self, edit records: [u8], block: Block) {
     @holds(records, other) == (other != block and (old self).holds(old records, other))
   }
 
+  claim @keeps_pins(records, old self, old records)
   claim @block_count == old @block_count - 1 and @free_frames == old @free_frames + block.frames
 
   proof {
@@ -461,6 +511,8 @@ pub fn Ledger.resize(edit self, edit records: [u8], block: Block, from: Size, to
       == (other == result or (other != block and (old self).holds(old records, other)))
   }
 
+  claim @pins(records, result) == (old self).pins(old records, block)
+  claim @keeps_pins(records, old self, old records)
   claim @block_count == old @block_count
     and @free_frames == old @free_frames + block.frames - (to - from)
 
@@ -471,6 +523,7 @@ pub fn Ledger.resize(edit self, edit records: [u8], block: Block, from: Size, to
     laid_out(was, @shape, block.slot)
     stops_at_next(self, records, block, to)
     laid_out(was, @shape, following)
+    stops_at_previous(self, records, block, from)
   }
 
   if from != block.offset {
@@ -523,6 +576,9 @@ pub fn Ledger.divide(
         or (other != block and (old self).holds(old records, other)))
   }
 
+  claim @pins(records, result.0) == (old self).pins(old records, block)
+  claim @pins(records, result.1) == (old self).pins(old records, block)
+  claim @keeps_pins(records, old self, old records)
   claim @block_count == old @block_count + 1 and @free_frames == old @free_frames + to - from
 
   proof {

@@ -35,6 +35,7 @@ pub fn record(edit heap: AudioHeap, block: Block, audio: [u8]) fails Refusal {
   claim succeeds == (old heap).is_live(block)
   claim if succeeds { heap.samples(block) == audio } else { identical(heap, old heap) }
   claim every other: Block { heap.is_live(other) == (old heap).is_live(other) }
+  claim every other: Block { heap.has_pin(other) == (old heap).has_pin(other) }
   claim every other: Block {
     heap.refuses_for_good(other) == (old heap).refuses_for_good(other)
   }

@@ -9,7 +9,7 @@ import clock
 import ./ledger { Ledger, Stretch }
 import ./record
 
-part proofs/splice
+part proofs/splice, proofs/sliding
 
 pub type Block = ledger.Block
 
@@ -62,6 +62,12 @@ pub unique type AudioHeap {
   claim every pub method except [audio] {
     every block: Block {
       if (old self).refuses_for_good(block) { @refuses_for_good(block) }
+    }
+  }
+  // Whatever a call does to a pinned block, the audio is still in the frames where it was.
+  claim every pub method except [audio] {
+    every block: Block {
+      if (old self).has_pin(block) { @samples(block) == (old self).samples(block) }
     }
   }
 
@@ -156,16 +162,33 @@ pub fn AudioHeap.audio(self, block: Block) -> edit [u8] fails Refusal {
 // that are cut from it are pinned too. Pins aren't counted, so one `unpin` undoes any number of
 // these.
 pub fn AudioHeap.pin(edit self, block: Block) fails Refusal {
+  claim never allocates
+  claim never panics
+  claim @has_same_audio(old self)
+  claim fails == not (old self).is_live(block)
+  claim if fails { identical(self, old self) and fails :stale_block }
+  claim if succeeds { @has_set_pin(old self, block, true) }
+
   if not @is_live(block) { fail :stale_block }
   @ledger.set_pinned(edit @region[@records_start..], block, true)
 }
 
 pub fn AudioHeap.unpin(edit self, block: Block) fails Refusal {
+  claim never allocates
+  claim never panics
+  claim @has_same_audio(old self)
+  claim fails == not (old self).is_live(block)
+  claim if fails { identical(self, old self) and fails :stale_block }
+  claim if succeeds { @has_set_pin(old self, block, false) }
+
   if not @is_live(block) { fail :stale_block }
   @ledger.set_pinned(edit @region[@records_start..], block, false)
 }
 
 pub fn AudioHeap.is_pinned(self, block: Block) -> Bool fails Refusal {
+  claim never panics
+  claim if @is_live(block) { succeeds and result == @has_pin(block) } else { fails :stale_block }
+
   if not @is_live(block) { fail :stale_block }
   @ledger.is_pinned(@records(), block)
 }
@@ -424,10 +447,11 @@ pub fn AudioHeap.consolidate(edit self, pieces: [Block]) -> Block fails Refusal 
   if are_adjacent(pieces) {
     proof {
       lie_end_to_end(self, pieces)
+      lie_in_place(pieces)
       ledger.pieces_fit(@ledger, @records(), pieces)
     }
 
-    frames = pieces.sum(piece => piece.frames)
+    frames = count_frames(pieces)
     return @ledger.join(edit @region[@records_start..], pieces, pieces[0].offset, frames)
   }
 
@@ -441,7 +465,7 @@ pub fn AudioHeap.consolidate(edit self, pieces: [Block]) -> Block fails Refusal 
     has_room_in_ledger(self, pieces, leading)
   }
 
-  frames = pieces.sum(piece => piece.frames)
+  frames = count_frames(pieces)
   offset = if @ledger.room_in_place(@records(), pieces) >= frames {
     pieces[0].offset
   } else {
@@ -469,23 +493,95 @@ pub fn AudioHeap.consolidate(edit self, pieces: [Block]) -> Block fails Refusal 
 // slides that stretch's blocks down to its start. It picks the one with the fewest frames to copy,
 // and the lowest on a tie.
 pub fn AudioHeap.make_room(edit self, frames: Int) -> List<Move> fails Refusal {
-  stretch = @stretch_to_clear(frames) else return []
-  var moves = List<Move>(), to = stretch.from
-  while @block_from(to) is some(original) and original.offset < stretch.to {
-    moves.push(Move { original, replacement: @slide(original, to) })
-    to += original.frames
+  claim never panics except [ledger.out_of_serials]
+  claim terminates
+  claim if fails { identical(self, old self) }
+  claim if fails refusal { (old self).is_true_of_room(refusal, frames) }
+  claim if succeeds { 0 < frames <= @largest_hole() }
+  claim if 0 < frames <= (old self).largest_hole() {
+    succeeds and result.is_empty() and identical(self, old self)
   }
 
+  claim if (old self).cost_of_room(frames) returns cost {
+    succeeds and cost == result.sum(move => move.original.frames)
+  } else {
+    fails
+  }
+
+  claim if (old self).stretch_to_clear(frames) returns some(stretch) {
+    succeeds
+      and (old self).is_cheapest(stretch, frames)
+      and (old self).lays_out(result, stretch.from, stretch.to)
+  }
+
+  claim if succeeds { @has_lost_nothing(old self, result) }
+
+  // No pinned block is moved.
+  claim every block: Block { @has_pin(block) == (old self).has_pin(block) }
+
+  stretch = @stretch_to_clear(frames) else return []
+  var moves = List<Move>(), to = stretch.from
+  proof clearing_starts(self, stretch, frames)
+  spec var reached = stretch.from + 1
+  while @block_from(to) is some(original) and original.offset < stretch.to {
+    invariant @is_clearing(old self, stretch, moves, to, reached)
+    decreases stretch.to - reached
+
+    spec (before, earlier_moves) = (self, moves)
+    proof can_slide(old self, self, stretch, frames, moves, to, reached, original)
+    moves.push(Move { original, replacement: @slide(original, to) })
+    proof clearing_goes_on(
+      old self,
+      before,
+      self,
+      stretch,
+      frames,
+      earlier_moves,
+      to,
+      reached,
+      moves[moves.size - 1],
+    )
+    to += original.frames
+    spec reached = original.end()
+  }
+
+  proof clearing_ends(old self, self, stretch, frames, moves, to, reached)
   moves
 }
 
 // How many frames `make_room` would copy. It's refused just when that would be.
 pub fn AudioHeap.cost_of_room(self, frames: Int) -> Size fails Refusal {
+  claim never allocates
+  claim never panics
+  claim terminates
+  claim if fails refusal { @is_true_of_room(refusal, frames) }
+
   @stretch_to_clear(frames)?.owned else 0
 }
 
 // The stretch whose blocks have to slide down to make room, or none if there's room already.
 fn AudioHeap.stretch_to_clear(self, frames: Int) -> Stretch? fails Refusal {
+  claim never panics
+  claim terminates
+  claim if fails refusal { @is_true_of_room(refusal, frames) }
+  claim if succeeds {
+    0 < frames <= @free_frames()
+      and if result is some(stretch) {
+        frames > @largest_hole() and @is_cheapest(stretch, frames)
+      } else {
+        frames <= @largest_hole()
+      }
+  }
+
+  proof {
+    ledger.widest_is_counted(@ledger, @records())
+    ledger.all_are_counted(@ledger, @records())
+  }
+
+  prove if @ledger.is_unpinned(@records(), 0, @capacity) and frames <= @free_frames() {
+    @ledger.can_clear(@records(), 0, @capacity, frames)
+  }
+
   if frames < 1 { fail :bad_size }
   if frames > @free_frames() { fail :no_hole }
   if frames <= @largest_hole() { return none }
@@ -494,8 +590,25 @@ fn AudioHeap.stretch_to_clear(self, frames: Int) -> Stretch? fails Refusal {
 
 // Moves a block down over free frames.
 fn AudioHeap.slide(edit self, block: Block, to: Size) -> Block {
+  proved require @is_live(block), to < block.offset, @is_free(to, block.offset)
+  claim never panics except [ledger.out_of_serials]
+  claim terminates
+  claim @has_slid(old self, block, result) and result.offset == to
+
+  proof is_alone(self, block)
+  proof scales(@frame_size, to + block.frames, block.end())
+  prove @ledger.is_free(@records(), to, block.offset)
   gather(edit @region[..@records_start], @frame_size, [block], to)
+  prove @region[@records_start..] == old @region[@records_start..]
   @ledger.resize(edit @region[@records_start..], block, to, to + block.frames)
+}
+
+fn count_frames(pieces: [Block]) -> Size {
+  proved require ledger.total_frames(pieces) <= Size.largest()
+  claim never panics
+  claim result == ledger.total_frames(pieces)
+
+  pieces.sum(piece => piece.frames)
 }
 
 fn are_adjacent(pieces: [Block]) -> Bool {
@@ -524,8 +637,23 @@ fn gather(edit audio: [u8], frame_size: Size, pieces: [Block], offset: Size) {
     }
   }
 
+  claim every i in 0..pieces.size {
+    if pieces[i].offset == offset + ledger.total_frames(pieces[..i]) {
+      bytes_of(audio, frame_size, pieces[i].offset, pieces[i].end())
+        == bytes_of(old audio, frame_size, pieces[i].offset, pieces[i].end())
+    }
+  }
+
   var to = offset
   for done, piece in pieces {
+    invariant every i in 0..done {
+      if pieces[i].offset == offset + ledger.total_frames(pieces[..i]) {
+        pieces[i].end() <= to
+          and bytes_of(audio, frame_size, pieces[i].offset, pieces[i].end())
+            == bytes_of(old audio, frame_size, pieces[i].offset, pieces[i].end())
+      }
+    }
+
     invariant to == offset + ledger.total_frames(pieces[..done]) and offset <= to <= end
     invariant bytes_of(audio, frame_size, offset, to)
       == pieces[..done].flat_map(each => bytes_of(old audio, frame_size, each.offset, each.end()))
@@ -554,14 +682,30 @@ spec fn AudioHeap.has_same_audio(self, other: AudioHeap) -> Bool {
 }
 
 // The old blocks are used up, the new ones have never been seen before, and all the others are live
-// just if they were.
+// and pinned just if they were. The new ones are pinned if any of the old ones was.
 spec fn AudioHeap.has_replaced(self, earlier: AudioHeap, gone: [Block], made: [Block]) -> Bool {
   (every block: Block {
     @is_live(block) == (made.has(block) or (earlier.is_live(block) and not gone.has(block)))
   })
+    and (every block: Block {
+      if @is_live(block) {
+        @has_pin(block)
+          == if made.has(block) { earlier.has_any_pin(gone) } else { earlier.has_pin(block) }
+      }
+    })
     and (every block in gone { @refuses_for_good(block) })
     and (every block in made { not earlier.ledger.is_past(block) })
     and @block_count() == earlier.block_count() - gone.size + made.size
+}
+
+// Every block is live just if it was, and no other's pin has changed.
+spec fn AudioHeap.has_set_pin(self, earlier: AudioHeap, block: Block, is_pinned: Bool) -> Bool {
+  @block_count() == earlier.block_count()
+    and @free_frames() == earlier.free_frames()
+    and every other: Block {
+      @is_live(other) == earlier.is_live(other)
+        and @has_pin(other) == if other == block { is_pinned } else { earlier.has_pin(other) }
+    }
 }
 
 // No live block has any of these frames, and they're counted as free.
@@ -599,8 +743,10 @@ spec fn AudioHeap.has_any_pin(self, blocks: [Block]) -> Bool {
 
 // If the pieces are laid end to end from this offset, each pinned one is where it already was.
 spec fn AudioHeap.keeps_pins_at(self, pieces: [Block], offset: Int) -> Bool {
-  every i, piece in pieces {
-    if @has_pin(piece) { piece.offset == offset + ledger.total_frames(pieces[..i]) }
+  every i in 0..pieces.size {
+    if @has_pin(pieces[i]) {
+      pieces[i].offset == offset + ledger.total_frames(pieces[..i])
+    }
   }
 }
 
@@ -636,6 +782,66 @@ spec fn AudioHeap.is_true_of_join(self, refusal: Refusal, pieces: [Block]) -> Bo
       and pieces.sum(piece => piece.frames) > @largest_hole()
     else => false
   }
+}
+
+// What a refusal says about making room is true. No two of these can be true at once.
+spec fn AudioHeap.is_true_of_room(self, refusal: Refusal, frames: Int) -> Bool {
+  match refusal {
+    :bad_size => frames < 1
+    :no_hole => frames > @free_frames() >= @largest_hole()
+    :pinned => @largest_hole() < frames <= @free_frames()
+      and @is_cheapest(none, frames)
+      and any block: Block { @has_pin(block) }
+    else => false
+  }
+}
+
+// Of all the runs of frames that have this many free and none pinned, it has the fewest in blocks,
+// and starts lowest on a tie. If it's none, there's no such run.
+spec fn AudioHeap.is_cheapest(self, stretch: Stretch?, frames: Int) -> Bool {
+  @ledger.is_cheapest(@records(), stretch, frames)
+}
+
+// The moves take just the blocks between two offsets, in order, and lay them end to end from the
+// first. Each goes somewhere lower.
+spec fn AudioHeap.lays_out(self, moves: [Move], from: Int, to: Int) -> Bool {
+  (every block: Block {
+    if @is_live(block) and not block.avoids(from, to) {
+      any move in moves { move.original == block }
+    }
+  })
+    and (every move in moves {
+      from <= move.replacement.offset < move.original.offset and move.original.end() <= to
+    })
+    and (if moves.size > 0 { moves[0].replacement.offset == from })
+    and every i in 1..moves.size {
+      moves[i - 1].original.end() <= moves[i].original.offset
+        and moves[i - 1].replacement.end() == moves[i].replacement.offset
+    }
+}
+
+// Each block that was live is reported with a new one that has its audio, or else is as it was.
+spec fn AudioHeap.has_lost_nothing(self, earlier: AudioHeap, moves: [Move]) -> Bool {
+  @block_count() == earlier.block_count()
+    and @free_frames() == earlier.free_frames()
+    and (every move in moves {
+      earlier.is_live(move.original)
+        and @refuses_for_good(move.original)
+        and @is_live(move.replacement)
+        and not earlier.ledger.is_past(move.replacement)
+        and move.replacement.frames == move.original.frames
+        and @samples(move.replacement) == earlier.samples(move.original)
+    })
+    and (every block: Block {
+      if earlier.is_live(block) and not (any move in moves { move.original == block }) {
+        @is_live(block) and @samples(block) == earlier.samples(block)
+      }
+    })
+    and every block: Block {
+      if @is_live(block) {
+        earlier.is_live(block) or any move in moves { move.replacement == block }
+      }
+    }
 }
 
 // The pieces are live, and each starts where the one before it ends.

@@ -126,6 +126,21 @@ proof fn resize_lays_out(
   prove every other in 0..after.entries.size { is_owned_at(after, shape, other) }
 }
 
+proof fn pinning_lays_out(before: View, after: View, shape: Shape, slot: Int, is_pinned: Bool) {
+  require is_sound(before, shape), shape.has(slot)
+  require after.entries
+    == before.entries.with_item_at(slot, Entry { ..before.entry(slot), is_pinned })
+  claim is_sound(after, shape)
+
+  prove every other in 0..after.entries.size { is_owned_at(after, shape, other) } by {
+    laid_out(before, shape, other)
+  }
+
+  prove every rank in 0..shape.order.size { is_tiled_at(after, shape, rank) } by {
+    tiled(before, shape, rank)
+  }
+}
+
 // One slot has joined the tree, at this rank.
 spec fn is_insertion(was: Shape, shape: Shape, slot: Int, at: Int) -> Bool {
   0 <= at < was.order.size
@@ -201,6 +216,20 @@ proof fn stops_at_next(ledger: Ledger, records: [u8], block: Block, to: Int) {
   tiled(view(records), ledger.shape, ledger.shape.rank(block.slot) + 1)
   if next != tree.end and to > block.end() {
     prove ledger.read_block(records, Slot(next)).avoids(block.end(), to)
+  }
+}
+
+// And one that passes over free frames alone stays clear of the one before it.
+proof fn stops_at_previous(ledger: Ledger, records: [u8], block: Block, from: Int) {
+  require ledger.is_valid(records), ledger.holds(records, block)
+  require block.offset <= from or ledger.is_free(records, from, block.offset)
+  claim start(view(records).entry(block.slot)) <= from
+
+  rank = ledger.shape.rank(block.slot)
+  laid_out(view(records), ledger.shape, block.slot)
+  tiled(view(records), ledger.shape, rank - 1)
+  if rank > 0 and from < block.offset {
+    prove ledger.read_block(records, Slot(ledger.shape.slot(rank - 1))).avoids(from, block.offset)
   }
 }
 

@@ -5,6 +5,17 @@ pub spec fn Ledger.holds_all(self, records: [u8], pieces: [Block]) -> Bool {
   every piece in pieces { @holds(records, piece) }
 }
 
+pub spec fn Ledger.pins_any(self, records: [u8], pieces: [Block]) -> Bool {
+  any piece in pieces { @pins(records, piece) }
+}
+
+// If the pieces are laid end to end from this offset, each pinned one is where it already was.
+pub spec fn Ledger.keeps_pins_at(self, records: [u8], pieces: [Block], offset: Int) -> Bool {
+  every i in 0..pieces.size {
+    if @pins(records, pieces[i]) { pieces[i].offset == offset + total_frames(pieces[..i]) }
+  }
+}
+
 // These frames are in the heap, and each is free or belongs to one of the pieces.
 pub spec fn Ledger.is_free_but_for(
   self,

@@ -39,6 +39,15 @@ pub spec fn Ledger.pins(self, records: [u8], block: Block) -> Bool {
   @holds(records, block) and view(records).entry(block.slot).is_pinned
 }
 
+// Each block that was live before, and still is, is pinned just if it was.
+pub spec fn Ledger.keeps_pins(self, records: [u8], earlier: Ledger, before: [u8]) -> Bool {
+  every block: Block {
+    if @holds(records, block) and earlier.holds(before, block) {
+      @pins(records, block) == earlier.pins(before, block)
+    }
+  }
+}
+
 // The block is from the past or from another heap, so this ledger won't give it out from now on.
 pub spec fn Ledger.is_past(self, block: Block) -> Bool {
   block.heap_id != @heap_id or block.serial <= @last_serial
@@ -54,7 +63,7 @@ pub spec fn Ledger.follows(self, records: [u8], earlier: Ledger, before: [u8]) -
     and capacity(records) == capacity(before)
 }
 
-// There's one new block, and all the others are as they were.
+// There's one new block, which isn't pinned, and all the others are as they were.
 pub spec fn Ledger.has_added(
   self,
   records: [u8],
@@ -65,6 +74,8 @@ pub spec fn Ledger.has_added(
   @follows(records, earlier, before)
     and @holds(records, block)
     and not earlier.is_past(block)
+    and not @pins(records, block)
+    and @keeps_pins(records, earlier, before)
     and @block_count == earlier.block_count + 1
     and @free_frames == earlier.free_frames - block.frames
     and every other: Block {

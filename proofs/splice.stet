@@ -50,6 +50,13 @@ proof fn lie_end_to_end(heap: AudioHeap, pieces: [Block]) {
   scales(heap.frame_size, last.offset, last.end())
 }
 
+proof fn lie_in_place(pieces: [Block]) {
+  require is_one_run(pieces)
+  claim every i in 0..pieces.size {
+    pieces[i].offset == pieces[0].offset + ledger.total_frames(pieces[..i])
+  }
+}
+
 proof fn have_nothing_between(heap: AudioHeap, pieces: [Block]) {
   require heap.can_close_up(pieces)
   claim every i in 1..pieces.size {
