@@ -94,14 +94,9 @@ pub fn Ledger.would_move_a_pin(self, records: [u8], pieces: [Block], offset: Siz
   claim never panics
   claim result == not @keeps_pins_at(records, pieces, offset)
 
-  proof unfold @is_valid(records)
-  prove every i in 0..=pieces.size { total_frames(pieces[..i]) <= total_frames(pieces) }
   var to = offset
   for done, piece in pieces {
     invariant to == offset + total_frames(pieces[..done])
-    invariant every i in 0..done {
-      if @pins(records, pieces[i]) { pieces[i].offset == offset + total_frames(pieces[..i]) }
-    }
 
     if piece.offset != to and @is_pinned(records, piece) { return true }
     to += piece.frames
@@ -120,7 +115,6 @@ pub fn Ledger.set_pinned(self, edit records: [u8], block: Block, is_pinned: Bool
     @pins(records, other) == if other == block { is_pinned } else { @pins(old records, other) }
   }
 
-  proof unfold @is_valid(records)
   record.set_pinned(edit records, block.slot, is_pinned)
   proof {
     tree.survives_edits(was, view(records), @shape, tree.end)
@@ -201,8 +195,11 @@ pub fn Ledger.cheapest_stretch(self, records: [u8], frames: Size) -> Stretch? {
   var best: Stretch? = none
   proof search_starts(self, records, first, frames)
   loop {
+    // The stretch in hand has no pinned block, and wouldn't do without its last hole.
     invariant @is_in_hand(records, first, last, frames)
     invariant owned == owned_between(records, start(all.entry(first)), all.entry(last).offset)
+
+    // No stretch that starts in a lower hole is cheaper than `best`.
     invariant @is_cheapest_below(records, best, frames, start(all.entry(first)))
     decreases 2 * @shape.order.size - @shape.rank(first) - @shape.rank(last)
 
@@ -285,10 +282,6 @@ pub fn Ledger.room_in_place(self, records: [u8], pieces: [Block]) -> Size {
   proof laid_out(all, @shape, pieces[0].slot)
 
   var next = tree.next(records, @shape, pieces[0].slot)
-  proof {
-    in_order(all, @shape, pieces[0].slot, next)
-    in_bounds(all, @shape, next)
-  }
 
   spec var count = 1
   for i in 1..pieces.size {

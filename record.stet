@@ -64,7 +64,6 @@ pub inline fn is_pinned(records: [u8], slot: Slot) -> Bool {
   claim never panics
   claim result == entries(records)[slot].is_pinned
 
-  proof reads(records, slot)
   records[start(slot) + pin_at] != 0
 }
 
@@ -76,7 +75,6 @@ pub inline fn set_pinned(edit records: [u8], slot: Slot, pinned: Bool) {
   claim entries(records) == was.with_item_at(slot, Entry { ..was[slot], is_pinned: pinned })
 
   records[start(slot) + pin_at] = u8(pinned)
-  proof one_changed(old records, records, slot)
 }
 
 pub inline fn parent(records: [u8], slot: Slot) -> Slot {

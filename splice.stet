@@ -527,8 +527,9 @@ pub fn AudioHeap.make_room(edit self, frames: Int) -> List<Move> fails Refusal {
     invariant @is_clearing(old self, stretch, moves, to, reached)
     decreases stretch.to - reached
 
-    spec (before, earlier_moves) = (self, moves)
+    // The block is inside the stretch, so it isn't pinned, and only free frames lie below it.
     proof can_slide(old self, self, stretch, frames, moves, to, reached, original)
+    spec (before, earlier_moves) = (self, moves)
     moves.push(Move { original, replacement: @slide(original, to) })
     proof clearing_goes_on(
       old self,
@@ -578,10 +579,6 @@ fn AudioHeap.stretch_to_clear(self, frames: Int) -> Stretch? fails Refusal {
     ledger.all_are_counted(@ledger, @records())
   }
 
-  prove if @ledger.is_unpinned(@records(), 0, @capacity) and frames <= @free_frames() {
-    @ledger.can_clear(@records(), 0, @capacity, frames)
-  }
-
   if frames < 1 { fail :bad_size }
   if frames > @free_frames() { fail :no_hole }
   if frames <= @largest_hole() { return none }
@@ -596,10 +593,7 @@ fn AudioHeap.slide(edit self, block: Block, to: Size) -> Block {
   claim @has_slid(old self, block, result) and result.offset == to
 
   proof is_alone(self, block)
-  proof scales(@frame_size, to + block.frames, block.end())
-  prove @ledger.is_free(@records(), to, block.offset)
   gather(edit @region[..@records_start], @frame_size, [block], to)
-  prove @region[@records_start..] == old @region[@records_start..]
   @ledger.resize(edit @region[@records_start..], block, to, to + block.frames)
 }
 

@@ -264,7 +264,6 @@ proof fn two_rotations_settle(tree: View, shape: Shape, slot: Int, tall: Side) {
   parent = tree.parent(slot)
   straightens(tree, shape, slot, tall)
   around_rotation(tree, shape, slot, tall)
-  around_rotation(tree, shape, child, tall.other())
   around_rotation(straight, halfway, slot, tall)
   rotation_keeps_order(straight, halfway, slot, tall)
   settled(tree, shape, slot, slot)

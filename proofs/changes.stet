@@ -94,7 +94,6 @@ proof fn release_lays_out(
       .with_item_at(slot, Entry { ..before.entry(slot), serial: no_serial })
   claim is_sound(after, shape)
 
-  laid_out(before, was, slot)
   laid_out(before, was, next)
 
   prove every rank in 0..shape.order.size { is_tiled_at(after, shape, rank) } by {
@@ -131,14 +130,6 @@ proof fn pinning_lays_out(before: View, after: View, shape: Shape, slot: Int, is
   require after.entries
     == before.entries.with_item_at(slot, Entry { ..before.entry(slot), is_pinned })
   claim is_sound(after, shape)
-
-  prove every other in 0..after.entries.size { is_owned_at(after, shape, other) } by {
-    laid_out(before, shape, other)
-  }
-
-  prove every rank in 0..shape.order.size { is_tiled_at(after, shape, rank) } by {
-    tiled(before, shape, rank)
-  }
 }
 
 // One slot has joined the tree, at this rank.
@@ -195,8 +186,6 @@ proof fn division_lays_out(
 
   claim is_sound(after, shape)
 
-  prove every other in 0..after.entries.size { is_owned_at(after, shape, other) }
-
   prove every rank in 0..shape.order.size { is_tiled_at(after, shape, rank) } by {
     tiled(before, was, rank - 1)
     tiled(before, was, rank)
@@ -227,7 +216,6 @@ proof fn stops_at_previous(ledger: Ledger, records: [u8], block: Block, from: In
 
   rank = ledger.shape.rank(block.slot)
   laid_out(view(records), ledger.shape, block.slot)
-  tiled(view(records), ledger.shape, rank - 1)
   if rank > 0 and from < block.offset {
     prove ledger.read_block(records, Slot(ledger.shape.slot(rank - 1))).avoids(from, block.offset)
   }

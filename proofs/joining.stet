@@ -153,7 +153,6 @@ proof fn run_reaches(
       neighbors_are_next(ledger, records, pieces[count - 1], pieces[count], next)
     }
 
-    prove leading <= count
     stops_at_next(ledger, records, last, to)
     in_order(all, ledger.shape, ledger.shape.slot(ledger.shape.rank(last.slot) + 1), next)
   }

@@ -192,7 +192,6 @@ proof fn in_bounds(all: View, shape: Shape, slot: Int) {
   }
 
   in_order(all, shape, shape.slot(0), slot)
-  in_order(all, shape, slot, tree.end)
 }
 
 spec fn overlap(offset: Int, frames: Int, from: Int, to: Int) -> Int {

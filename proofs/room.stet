@@ -86,10 +86,6 @@ pub proof fn owned_grows(ledger: Ledger, records: [u8], from: Int, to: Int) {
 
   if 0 <= from <= to {
     all = view(records)
-    owned_is_overlap(ledger, records, from, to)
-    prove every slot in 0..all.entries.size { owned(all.entries[slot]) >= 0 } by {
-      laid_out(all, ledger.shape, slot)
-    }
 
     prove every j in 0..all.entries.size {
       every i in 0..j {
@@ -101,8 +97,6 @@ pub proof fn owned_grows(ledger: Ledger, records: [u8], from: Int, to: Int) {
         ) == 0
       }
     } by {
-      laid_out(all, ledger.shape, i)
-      laid_out(all, ledger.shape, j)
       in_order(all, ledger.shape, i, j)
     }
 
@@ -121,10 +115,6 @@ proof fn owned_is_overlap(ledger: Ledger, records: [u8], from: Int, to: Int) {
       == overlap(entry.offset, owned(entry), 0, from)
         + overlap(entry.offset, owned(entry), from, to)
   }
-
-  prove entries.sum(entry => overlap(entry.offset, owned(entry), 0, to))
-    == entries.sum(entry => overlap(entry.offset, owned(entry), 0, from))
-      + entries.sum(entry => overlap(entry.offset, owned(entry), from, to))
 }
 
 pub proof fn free_is_not_owned(ledger: Ledger, records: [u8], from: Int, to: Int) {
@@ -149,19 +139,7 @@ pub proof fn block_is_owned(ledger: Ledger, records: [u8], block: Block, from: I
     owned_between(records, from, to) == to - from
   }
 
-  if block.offset <= from <= to <= block.end() {
-    owned_is_overlap(ledger, records, from, to)
-    owned_grows(ledger, records, from, to)
-    sum_without(
-      view(records).entries,
-      block.slot,
-      entry => overlap(entry.offset, owned(entry), from, to),
-    )
-    prove view(records).entries
-        .without(block.slot)
-        .sum(entry => overlap(entry.offset, owned(entry), from, to))
-      >= 0
-  }
+  if block.offset <= from <= to <= block.end() { owned_grows(ledger, records, from, to) }
 }
 
 // So all the heap's free frames are in the stretch that covers it.
@@ -170,7 +148,6 @@ pub proof fn all_are_counted(ledger: Ledger, records: [u8]) {
   claim ledger.free_frames == capacity(records) - owned_between(records, 0, capacity(records))
 
   all = view(records)
-  owned_is_overlap(ledger, records, 0, capacity(records))
   prove every slot in 0..all.entries.size {
     owned(all.entries[slot])
       == overlap(all.entries[slot].offset, owned(all.entries[slot]), 0, capacity(records))
@@ -203,7 +180,6 @@ proof fn counts_at(ledger: Ledger, records: [u8], slot: Int) {
   claim owned_between(records, entry.offset, entry.end()) == entry.frames
 
   in_bounds(view(records), ledger.shape, slot)
-  laid_out(view(records), ledger.shape, slot)
   hole_is_free(ledger, records, slot)
   free_is_not_owned(ledger, records, start(entry), entry.offset)
   if slot != tree.end {
@@ -224,7 +200,6 @@ proof fn comes_next(ledger: Ledger, records: [u8], slot: Int, next: Int) {
   claim ledger.shape.rank(next) < ledger.shape.order.size
 
   laid_out(view(records), ledger.shape, slot)
-  laid_out(view(records), ledger.shape, next)
 }
 
 // What the search's arithmetic relies on.
@@ -254,7 +229,6 @@ proof fn measures(ledger: Ledger, records: [u8], first: Int, last: Int, frames: 
   counts_at(ledger, records, first)
   counts_at(ledger, records, last)
   in_order(all, ledger.shape, first, last)
-  owned_grows(ledger, records, from, to)
   owned_grows(ledger, records, all.entry(first).end(), to)
   tree.no_hole_is_wider(records, ledger.shape, first)
 }
@@ -272,7 +246,6 @@ proof fn search_starts(ledger: Ledger, records: [u8], first: Int, frames: Int) {
   counts_at(ledger, records, first)
   laid_out(all, ledger.shape, first)
   hole_is_free(ledger, records, first)
-  prove start(all.entry(first)) == 0
   prove every from: Size { free_below(records, 0) <= free_below(records, from) } by {
     owned_grows(ledger, records, 0, from)
   }
@@ -311,7 +284,6 @@ proof fn search_drops_first(
   counts_at(ledger, records, last)
   comes_next(ledger, records, first, next)
   in_order(all, ledger.shape, first, last)
-  unfold ledger.is_cheapest_below(records, was, frames, low)
   prove every from: Size {
     every to: Size {
       if ledger.can_clear(records, from, to, frames)
@@ -395,14 +367,10 @@ proof fn search_takes_last(
   counts_at(ledger, records, last)
   counts_at(ledger, records, next)
   comes_next(ledger, records, last, next)
-  measures(ledger, records, first, last, frames)
   prove every block: Block {
     if ledger.pins(records, block) { block.avoids(low, all.entry(next).offset) }
   } by {
-    prove block.avoids(low, high)
-    laid_out(all, ledger.shape, block.slot)
     in_order(all, ledger.shape, block.slot, last)
-    in_order(all, ledger.shape, block.slot, next)
   }
 }
 
@@ -412,7 +380,6 @@ proof fn search_ends(ledger: Ledger, records: [u8], low: Int, frames: Int, best:
   require capacity(records) - low - owned_between(records, low, capacity(records)) < frames
   claim ledger.is_cheapest(records, best, frames)
 
-  unfold ledger.is_cheapest_below(records, best, frames, low)
   prove every from: Size {
     every to: Size {
       if ledger.can_clear(records, from, to, frames) {
@@ -433,24 +400,9 @@ pub proof fn ends_are_free(ledger: Ledger, records: [u8], stretch: Stretch, fram
   claim from < to
   claim ledger.is_free(records, from, from + 1) and ledger.is_free(records, to - 1, to)
 
-  owned_grows(ledger, records, from, to)
   prove every block: Block {
     if ledger.holds(records, block) { block.avoids(from, from + 1) }
   } by {
     block_is_owned(ledger, records, block, from, from + 1)
-    prove ledger.is_unpinned(records, from + 1, to)
-    prove if ledger.can_clear(records, from + 1, to, frames) {
-      stretch.beats(records, from + 1, to)
-    }
-  }
-
-  prove every block: Block {
-    if ledger.holds(records, block) { block.avoids(to - 1, to) }
-  } by {
-    block_is_owned(ledger, records, block, to - 1, to)
-    prove ledger.is_unpinned(records, from, to - 1)
-    prove if ledger.can_clear(records, from, to - 1, frames) {
-      stretch.beats(records, from, to - 1)
-    }
   }
 }

@@ -56,7 +56,6 @@ proof fn clearing_starts(heap: AudioHeap, stretch: Stretch, frames: Int) {
   claim heap.is_clearing(heap, stretch, [], stretch.from, stretch.from + 1)
 
   ledger.ends_are_free(heap.ledger, heap.records(), stretch, frames)
-  ledger.free_is_not_owned(heap.ledger, heap.records(), stretch.from, stretch.from + 1)
 }
 
 // Frames that the slide hasn't reached, and that are free now, were free at the start.
@@ -77,14 +76,6 @@ proof fn was_free(
     if start.is_live(block) { block.avoids(reached, limit) }
   }
 
-  unfold heap.is_clearing(start, stretch, moves, to, reached)
-  prove every block: Block {
-    if start.is_live(block) { block.avoids(reached, limit) }
-  } by {
-    prove heap.is_live(block) or block.end() <= reached
-  }
-
-  prove start.ledger.is_free(start.records(), reached, limit)
   ledger.free_is_not_owned(start.ledger, start.records(), reached, limit)
 }
 
@@ -111,10 +102,7 @@ proof fn can_slide(
   claim to < reached <= block.offset < block.end() <= stretch.to and heap.is_free(to, block.offset)
   claim start.is_live(block) and not start.has_pin(block)
 
-  unfold heap.is_clearing(start, stretch, moves, to, reached)
   ledger.ends_are_free(start.ledger, start.records(), stretch, frames)
-  prove start.is_live(block)
-  prove block.avoids(stretch.to - 1, stretch.to)
 }
 
 proof fn clearing_goes_on(
@@ -147,7 +135,6 @@ proof fn clearing_goes_on(
   prove heap.has_lost_nothing(start, all)
   prove start.lays_out(all, stretch.from, block.end())
   prove heap.is_free(to + block.frames, block.end())
-  prove every other: Block { heap.has_pin(other) == start.has_pin(other) }
 }
 
 proof fn clearing_ends(
@@ -173,7 +160,6 @@ proof fn clearing_ends(
     if start.refuses_for_good(block) { heap.refuses_for_good(block) }
   }
 
-  unfold heap.is_clearing(start, stretch, moves, to, reached)
   was_free(start, heap, stretch, moves, to, reached, stretch.to)
   free_frames_make_a_hole(heap, to, stretch.to)
 }

@@ -68,8 +68,6 @@ proof fn has_room_in_ledger(heap: AudioHeap, pieces: [Block], leading: Int) {
   claim if heap.has_room_behind(pieces, leading) {
     heap.ledger.has_room_behind(heap.records(), pieces, leading)
   }
-
-  if heap.has_room_behind(pieces, leading) { have_nothing_between(heap, pieces[..leading]) }
 }
 
 proof fn is_lowest_in_heap(heap: AudioHeap, offset: Int, frames: Int) {

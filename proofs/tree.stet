@@ -232,7 +232,6 @@ proof fn grows_with_height(tree: View, shape: Shape, changed: Int, slot: Int, si
   claim fewest_records(tree.below(slot, side).height) <= span.to - span.from
 
   child = tree.child(slot, side)
-  linked(tree, shape, slot)
   if child != no_child {
     grows_with_height(tree, shape, changed, child, :left)
     grows_with_height(tree, shape, changed, child, :right)
@@ -269,7 +268,6 @@ proof fn is_shallow(tree: View, shape: Shape, changed: Int, slot: Int) {
   // A taller subtree would need more records than there are slots.
   prove fewest_records(65) > 1 << 32
   if tree.at(slot).left.height > 64 { fewest_grows(65, tree.at(slot).left.height) }
-  if tree.at(slot).right.height > 64 { fewest_grows(65, tree.at(slot).right.height) }
 }
 
 // Only the holes of the records that are in the tree matter to it.
