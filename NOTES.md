@@ -19,9 +19,9 @@ None.
    replacement, and has every sample intact. The counts of blocks and of free frames stay the same.
 
 ## Other rules
-- A cut of no frames is allowed. Inside a block it's a split, and needs a spare record. At an edge it
-  returns the whole block as one piece. Either way the old block is used up, as it is when one piece
-  is consolidated alone.
+- A cut of no frames is allowed. Inside a block it's a split, and needs a spare record. At an edge
+  it returns the whole block as one piece. Either way the old block is used up, as it is when one
+  piece is consolidated alone.
 - No block is empty, and consolidating no pieces is refused with `:bad_size`. Listing a piece twice
   is refused with `:repeated_block`.
 - Any live blocks can be consolidated, even if they come from different takes.
@@ -32,16 +32,7 @@ None.
   it's made.
 - A heap has one frame size, so takes in different formats need different heaps.
 - Freed audio isn't erased, and nor is what a move leaves behind. It stays until it's recorded over.
-- Pinning, unpinning and asking about a pin refuse a block that isn't live with `:stale_block`. None
-  uses up the block or needs a spare record, and twice is the same as once.
-- A new block isn't pinned. Every piece that a cut leaves of a pinned block is.
-- Pins don't change where a consolidation goes. If it would move a pinned piece, it's refused with
-  `:pinned`, which comes after `:repeated_block` and ahead of `:no_hole`. Its result is pinned if any
-  piece was.
-- Making room changes nothing if a hole is large enough already. Otherwise it takes a stretch from
-  the start of one hole to the end of a later one, with enough free frames and no pinned block: the
-  one whose blocks have the fewest frames, and the lowest on a tie. They slide down to its start, in
-  order, and are used up and reported with their replacements. It never needs a spare record.
-- Making room refuses fewer than one frame with `:bad_size`, more than are free with `:no_hole`, and
-  otherwise `:pinned` if no stretch will do. Asking how many frames it would copy gives the same
-  refusals, and changes nothing.
+- Pinning, unpinning and asking about a pin refuse a block that isn't live with `:stale_block`.
+- A consolidation that lists a stale or repeated piece is refused for that, ahead of `:pinned`.
+- Making room frees no record and holds no hole for its caller, so an allocation after it can still
+  be refused with `:records_full`.
