@@ -1,15 +1,19 @@
 # Notes
 
 ## Open questions
-None.
+- **What should lengthening do with a pinned block that can't grow where it is?** The ticket "Let a
+  take run long" has every such block copied to a hole, and doesn't mention pins, but rule 7 forbids
+  the move. So for now it's refused with `:pinned`, and the caller can unpin it and try again.
+- **And if no hole would hold it either?** For now that's `:no_hole`, as the ticket says, although
+  a consolidation puts `:pinned` first. Making room then only helps if the block is unpinned too.
 
 ## Rules that must always hold
 1. The audio that I keep stays at the same offsets, with the same values, through every cut. A cut
    never copies any.
 2. A cut gives back exactly the frames that I asked for, and I can record into them again.
 3. A call that's refused, such as a cut whose records won't fit, changes nothing, pins included.
-4. No frame belongs to two blocks, and a block that's been cut, moved or released can't reach
-   anyone's audio. Nor can a block reach any audio in another heap.
+4. No frame belongs to two blocks, and a block that's been cut, lengthened, moved or released can't
+   reach anyone's audio. Nor can a block reach any audio in another heap.
 5. Rejoined pieces play in the order that I gave, with every sample intact, and no other block is
    disturbed.
 6. Pieces that are already adjacent and in order are rejoined without copying, however full the heap
@@ -17,6 +21,9 @@ None.
 7. While a block is pinned, no call of any kind moves its audio.
 8. Making room loses nothing: every block is either live where it was or reported with its
    replacement, and has every sample intact. The counts of blocks and of free frames stay the same.
+9. A lengthened block begins with every sample that the old one had, and no other block is
+   disturbed. It needs no spare record, and the count of free frames falls by just the number added.
+10. A block that's lengthened where it is has no audio copied, however long it is.
 
 ## Other rules
 - A cut of no frames is allowed. Inside a block it's a split, and needs a spare record. At an edge
@@ -36,3 +43,4 @@ None.
 - A consolidation that lists a stale or repeated piece is refused for that, ahead of `:pinned`.
 - Making room frees no record and holds no hole for its caller, so an allocation after it can still
   be refused with `:records_full`.
+- A lengthened block is pinned just if the old one was.
