@@ -5,8 +5,8 @@ import ./tree { Shape, View, view }
 
 part proofs/ledger, proofs/changes, proofs/joining, proofs/room
 
-// A run of frames in a heap. It's good until the block is cut, rejoined, moved or released, and the
-// heap refuses it from then on. Other heaps always refuse it.
+// A run of frames in a heap. It's good until the block is cut, lengthened, rejoined, moved or
+// released, and the heap refuses it from then on. Other heaps always refuse it.
 pub type Block {
   // The position of its first frame in the heap.
   pub readonly offset: Size,

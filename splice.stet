@@ -22,7 +22,7 @@ pub data Move { original: Block, replacement: Block }
 // Why a call was refused. A refused call changes nothing.
 pub table Refusal | message: Str {
   bad_size        | "a size is too small or too large"
-  stale_block     | "the block has been cut, rejoined, moved or released, or is another heap's"
+  stale_block     | "the block has been used up by an earlier call, or is another heap's"
   out_of_range    | "a position is out of range for the block"
   repeated_block  | "a piece is listed twice"
   no_hole         | "no hole is large enough"
@@ -222,6 +222,20 @@ pub fn AudioHeap.allocate(edit self, frames: Int) -> Block fails Refusal {
   if frames > @largest_hole() { fail :no_hole }
   if @block_count() >= @max_blocks { fail :records_full }
   @ledger.allocate(edit @region[@records_start..], frames)
+}
+
+// Replaces a block with one that has this many more frames at its end, and the same pin. The added
+// frames aren't cleared. It never needs a spare record.
+//
+// If that many frames are free straight after the block, it takes them, and no audio is copied.
+pub fn AudioHeap.lengthen(edit self, block: Block, frames: Int) -> Block fails Refusal {
+  if not @is_live(block) { fail :stale_block }
+  if frames < 1 { fail :bad_size }
+  if frames > @capacity - block.frames { fail :no_hole }
+
+  length = block.frames + frames
+  if @ledger.room_in_place(@records(), [block]) < length { fail :no_hole }
+  @ledger.resize(edit @region[@records_start..], block, block.offset, block.offset + length)
 }
 
 // Frees a whole block.

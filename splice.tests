@@ -97,6 +97,7 @@ test "every call refuses a live block from a heap that has had just the same cal
   expect heap.trim_start(foreign, 1) fails :stale_block
   expect heap.trim_end(foreign, 1) fails :stale_block
   expect heap.consolidate([first, foreign]) fails :stale_block
+  expect heap.lengthen(foreign, 1) fails :stale_block
   expect heap.pin(foreign) fails :stale_block
   expect heap.unpin(foreign) fails :stale_block
   expect heap.is_pinned(foreign) fails :stale_block
@@ -461,4 +462,64 @@ test "adjacent blocks slide over a hole that's smaller than they are, and stay s
   var (heap, blocks) = heap_with(9, 2, [(1, 4), (5, 3)])
   _ = heap.expect_moves(2, blocks, [0, 4])
   expect heap.layout() == [(0, 4), (4, 3)]
+}
+
+// Lengthens a block, and expects it at this offset with its audio and its pin. The added frames and
+// all other blocks have to keep what they held.
+fn AudioHeap.expect_longer(edit self, block: Block, frames: Int, offset: Int) -> Block {
+  (count, free, was_pinned) = (@block_count(), @free_frames(), @is_pinned(block))
+  others = @layout().filter(other => other != span(block))
+  var audio = copy @region[..@records_start]
+  audio[2 * offset..2 * (offset + block.frames)].copy_from(@audio(block))
+
+  longer = @lengthen(block, frames)
+  expect span(longer) == (offset, block.frames + frames) and not @is_live(block)
+  expect @region[..@records_start] == audio and @is_pinned(longer) == was_pinned
+  expect @layout() == (others + [span(longer)]).sorted()
+  expect @block_count() == count and @free_frames() == free - frames
+  longer
+}
+
+test "a block is lengthened over the free frames after it" {
+  var (heap, a, _, _, _) = scattered_heap()
+  longer = heap.expect_longer(a, 10, 0)
+  expect span(longer) == (0, 20) and heap.audio(longer).starts_with(numbers_of(a))
+  expect heap.audio(a) fails :stale_block
+  expect heap.block_count() == 4 and heap.free_frames() == 25
+}
+
+test "a block can be lengthened to the end of the heap, and no further" {
+  var (heap, _, _, _, d) = scattered_heap()
+  longer = heap.expect_longer(d, 10, 70)
+  expect heap.lengthen(longer, 1) fails :no_hole
+  expect span(longer) == (70, 30) and heap.is_live(longer)
+}
+
+test "a block is lengthened where it is, even when a lower hole would hold it" {
+  var (heap, _, b, c, _) = scattered_heap()
+  heap.release(b)
+  expect span(heap.expect_longer(c, 10, 55)) == (55, 15)
+}
+
+test "a pinned block can be lengthened until it fills the heap, and stays pinned" {
+  var heap = numbered_heap(10, 1)
+  block = heap.allocate(1)
+  heap.pin(block)
+  expect heap.is_pinned(heap.expect_longer(block, 9, 0))
+}
+
+test "a lengthening that's refused changes nothing" {
+  var (heap, _, b, _, _) = scattered_heap()
+  before = heap.snapshot()
+  expect heap.lengthen(b, each(0, -1, Int.min_value())) fails :bad_size
+  expect heap.lengthen(b, each(6, 70, 71, Int.max_value())) fails :no_hole
+  expect heap.snapshot() == before
+}
+
+test "a stale block can't be lengthened, whatever the size" {
+  var (heap, _, b, _, _) = scattered_heap()
+  heap.release(b)
+  before = heap.snapshot()
+  expect heap.lengthen(b, each(1, 0, Int.max_value())) fails :stale_block
+  expect heap.snapshot() == before
 }
