@@ -228,14 +228,23 @@ pub fn AudioHeap.allocate(edit self, frames: Int) -> Block fails Refusal {
 // frames aren't cleared. It never needs a spare record.
 //
 // If that many frames are free straight after the block, it takes them, and no audio is copied.
+// Otherwise it's copied to the lowest hole that holds the whole new length, which is chosen before
+// its own frames are freed. That's refused if it's pinned.
 pub fn AudioHeap.lengthen(edit self, block: Block, frames: Int) -> Block fails Refusal {
   if not @is_live(block) { fail :stale_block }
   if frames < 1 { fail :bad_size }
   if frames > @capacity - block.frames { fail :no_hole }
 
   length = block.frames + frames
-  if @ledger.room_in_place(@records(), [block]) < length { fail :no_hole }
-  @ledger.resize(edit @region[@records_start..], block, block.offset, block.offset + length)
+  if @ledger.room_in_place(@records(), [block]) >= length {
+    return @ledger.resize(edit @region[@records_start..], block, block.offset, block.end() + frames)
+  }
+
+  offset = @ledger.lowest_hole(@records(), length) else fail :no_hole
+  if @ledger.is_pinned(@records(), block) { fail :pinned }
+
+  gather(edit @region[..@records_start], @frame_size, [block], offset)
+  @ledger.join(edit @region[@records_start..], [block], offset, length)
 }
 
 // Frees a whole block.

@@ -523,3 +523,45 @@ test "a stale block can't be lengthened, whatever the size" {
   expect heap.lengthen(b, each(1, 0, Int.max_value())) fails :stale_block
   expect heap.snapshot() == before
 }
+
+test "a block that can't grow where it is moves to the lowest hole, and frees its old frames" {
+  var (heap, _, b, c, _) = scattered_heap()
+  heap.release(b)
+  longer = heap.expect_longer(c, 11, 10)
+  expect span(longer) == (10, 16) and heap.audio(longer).starts_with(numbers_of(c))
+  expect heap.free_frames() == 54 and span(heap.allocate(44)) == (26, 44)
+}
+
+test "a block's own frames don't count toward the hole that it's lengthened into" {
+  var (heap, blocks) = heap_with(each(11, 12), 2, [(3, 3), (6, 1)])
+  expect heap.lengthen(blocks[0], 3) fails :no_hole
+  _ = heap.expect_longer(blocks[0], 1, 7)
+}
+
+test "lengthening doesn't make room, but goes through once the caller has" {
+  var (heap, _, _, c, d) = scattered_heap()
+  expect heap.lengthen(c, 11) fails :no_hole
+  _ = heap.expect_moves(16, [d], [60])
+  longer = heap.expect_longer(c, 11, 80)
+  expect span(longer) == (80, 16) and heap.audio(longer).starts_with(numbers_of(c))
+}
+
+test "lengthening needs no spare record, whether or not the block moves" {
+  var (heap, blocks) = heap_with(10, 2, [(0, 2), (2, 2)])
+  moved = heap.expect_longer(blocks[0], 3, 4)
+  expect span(moved) == (4, 5) and span(heap.expect_longer(moved, 1, 4)) == (4, 6)
+}
+
+test "a pinned block isn't moved to lengthen it, and the pin is only blamed if there's a hole" {
+  var (heap, _, b, c, _) = scattered_heap()
+  heap.release(b)
+  heap.pin(c)
+  before = heap.snapshot()
+  expect heap.lengthen(c, 0) fails :bad_size
+  expect heap.lengthen(c, each(11, 40)) fails :pinned
+  expect heap.lengthen(c, each(41, Int.max_value())) fails :no_hole
+  expect heap.snapshot() == before
+
+  heap.unpin(c)
+  _ = heap.expect_longer(c, 40, 10)
+}
