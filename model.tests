@@ -59,6 +59,19 @@ fn Model.allocate(edit self, contents: [List<u8>]) -> List<Int> {
   [@put(offset, contents)]
 }
 
+// The added frames are recorded into at once, since the model doesn't know what free ones hold.
+fn Model.lengthen(edit self, owner: Int, added: [List<u8>]) -> List<Int> {
+  start = @offsets(owner).first() else fail Refusal.stale_block
+  if added.is_empty() { fail Refusal.bad_size }
+  contents = @contents(owner) + added
+  after = @frames[start + @offsets(owner).size..].first_items(added.size)
+  can_stay = after.count(frame => frame is none) == added.size
+  offset = if can_stay { start } else { @lowest_hole(contents.size) else fail Refusal.no_hole }
+  if offset != start and @pinned.has(owner) { fail Refusal.pinned }
+  @clear(owner)
+  [@put(offset, contents, @pinned.has(owner))]
+}
+
 fn Model.cut(edit self, owner: Int, from: Int, to: Int) -> List<Int> {
   start = @offsets(owner).first() else fail Refusal.stale_block
   contents = @contents(owner)
@@ -197,15 +210,33 @@ fn Pair.pick(self, edit rng: random.Rng) -> Int? {
   rng.choice(owners)
 }
 
+fn noise(edit rng: random.Rng, frames: Int) -> List<List<u8>> {
+  List.filled_by(frames, _ => List.filled_by(frame_size, _ => u8(rng.below(256))))
+}
+
 fn Pair.allocate(edit self, edit rng: random.Rng) {
   frames = rng.below(@heap.capacity / 3 + 2)
-  contents = List.filled_by(frames, _ => List.filled_by(frame_size, _ => u8(rng.below(256))))
+  contents = noise(edit rng, frames)
   @both(
     (edit model) => model.allocate(contents),
     (edit heap) => {
       block = heap.allocate(frames)
       heap.audio(block).copy_from(contents.flatten())
       [block]
+    },
+  )
+}
+
+fn Pair.lengthen(edit self, edit rng: random.Rng) {
+  owner = @pick(edit rng) else return
+  block = @block(owner)
+  added = noise(edit rng, rng.below(@heap.largest_hole() + 3))
+  @both(
+    (edit model) => model.lengthen(owner, added),
+    (edit heap) => {
+      longer = heap.lengthen(block, added.size)
+      heap.audio(longer)[block.frames * frame_size..].copy_from(added.flatten())
+      [longer]
     },
   )
 }
@@ -293,13 +324,14 @@ test "the heap agrees with an owner for every frame" (seed: u32) {
   var rng = random.new(seed)
   var pair = Pair.new(1 + rng.below(80), 1 + rng.below(24))
   uses_pins = rng.below(3) > 0
-  for _ in 0..120 {
+  for _ in 0..144 {
     if uses_pins and rng.below(4) == 0 { pair.set_pinned(edit rng, rng.below(3) == 0) }
-    match rng.below(10) {
+    match rng.below(12) {
       0..=1 => pair.allocate(edit rng)
       2 => pair.release(edit rng)
       3..=4 => pair.consolidate(edit rng)
       5 => pair.make_room(edit rng)
+      6..=7 => pair.lengthen(edit rng)
       else => pair.cut(edit rng)
     }
 
