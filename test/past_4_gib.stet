@@ -1,5 +1,5 @@
-// Cuts, rejoins and moves takes that lie on both sides of the 4 GiB mark, and of frame 2^32. Only
-// the pages near those are touched, so this needs little memory.
+// Cuts, rejoins, lengthens and moves takes that lie on both sides of the 4 GiB mark, and of frame
+// 2^32. Only the pages near those are touched, so this needs little memory.
 import splice { AudioHeap, Block }
 
 // The frames in a take.
@@ -65,12 +65,33 @@ fn slide_take(frame_size: Int, far: Int) {
   check(heap, move.replacement, far, audio, "slid down")
 }
 
+// Lengthens a block, and checks that the result has its audio and then the added frames.
+fn lengthen(edit heap: AudioHeap, block: Block, frames: Int, offset: Int, step: Str) -> Block {
+  audio = copy heap.audio(block)
+  longer = heap.lengthen(block, frames)
+  heap.audio(longer)[audio.size..].fill(0)
+  check(heap, longer, offset, audio + List.filled(frames * heap.frame_size, u8(0)), step)
+  longer
+}
+
+// The heap has a take at its start, and then a long block that's never touched.
+fn lengthen_take(frame_size: Int, far: Int) {
+  var heap = AudioHeap.new(far + 2 * length, frame_size, 2)
+  low = record_take(edit heap, 0)
+  untouched = heap.lengthen(heap.allocate(1), far - length - 1)
+  high = lengthen(edit heap, low, 100, far, "lengthened into a high hole")
+  last = lengthen(edit heap, high, length - 100, far, "lengthened where it is")
+  heap.release(untouched)
+  _ = lengthen(edit heap, last, 1, 0, "lengthened into a low hole")
+}
+
 fn main() {
   for frame_size in [6, 1] {
     mark = (1 << 32) / frame_size
     for far in [mark - length / 2, mark + 12_345] {
       edit_takes(frame_size, far)
       slide_take(frame_size, far)
+      lengthen_take(frame_size, far)
     }
   }
 }
