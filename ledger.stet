@@ -278,6 +278,10 @@ pub fn Ledger.room_in_place(self, records: [u8], pieces: [Block]) -> Size {
     if @has_room_behind(records, pieces, leading) { result >= total_frames(pieces) }
   }
 
+  claim every to: Int {
+    if @can_reach(records, pieces[0], to) { pieces[0].offset + result >= to }
+  }
+
   spec all = view(records)
   proof laid_out(all, @shape, pieces[0].slot)
 
@@ -309,6 +313,13 @@ pub fn Ledger.room_in_place(self, records: [u8], pieces: [Block]) -> Size {
     }
   } by {
     run_reaches(self, records, pieces, count, next, leading)
+  }
+
+  prove every to: Int {
+    if @can_reach(records, pieces[0], to) { all.entry(next).offset >= to }
+  } by {
+    stops_at_next(self, records, pieces[0], to)
+    in_order(all, @shape, @shape.slot(@shape.rank(pieces[0].slot) + 1), next)
   }
 
   record.get(records, next, :offset) - pieces[0].offset

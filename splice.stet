@@ -231,8 +231,51 @@ pub fn AudioHeap.allocate(edit self, frames: Int) -> Block fails Refusal {
 // Otherwise it's copied to the lowest hole that holds the whole new length, which is chosen before
 // its own frames are freed. That's refused if it's pinned.
 pub fn AudioHeap.lengthen(edit self, block: Block, frames: Int) -> Block fails Refusal {
+  spec can_stay = (old self).is_free(block.end(), block.end() + frames)
+  claim never allocates
+  claim never panics except [ledger.out_of_serials]
+  claim terminates
+  claim if fails { identical(self, old self) }
+  claim if not (old self).is_live(block) {
+    fails :stale_block
+  } else if frames < 1 {
+    fails :bad_size
+  } else if can_stay {
+    succeeds and result.offset == block.offset and @has_same_audio(old self)
+  } else if block.frames + frames > (old self).largest_hole() {
+    fails :no_hole
+  } else if (old self).has_pin(block) {
+    fails :pinned
+  } else {
+    succeeds and (old self).is_lowest_free(result.offset, block.frames + frames)
+  }
+
+  claim if can_stay { gather never called }
+  claim if succeeds {
+    result.frames == block.frames + frames
+      and @samples(result)[..block.frames * @frame_size] == (old self).samples(block)
+      and @has_replaced(old self, [block], [result])
+      and @free_frames() == (old self).free_frames() - frames
+  }
+
+  // No other block is disturbed.
+  claim every other: Block {
+    if other != block and (old self).is_live(other) { @samples(other) == (old self).samples(other) }
+  }
+
+  // No pinned block is moved.
+  claim if succeeds and (old self).has_pin(block) { result.offset == block.offset }
+
   if not @is_live(block) { fail :stale_block }
   if frames < 1 { fail :bad_size }
+
+  proof {
+    is_alone(self, block)
+    has_room_to_grow(self, block, block.end() + frames)
+    ledger.widest_is_counted(@ledger, @records())
+    ledger.all_are_counted(@ledger, @records())
+  }
+
   if frames > @capacity - block.frames { fail :no_hole }
 
   length = block.frames + frames
@@ -243,6 +286,7 @@ pub fn AudioHeap.lengthen(edit self, block: Block, frames: Int) -> Block fails R
   offset = @ledger.lowest_hole(@records(), length) else fail :no_hole
   if @ledger.is_pinned(@records(), block) { fail :pinned }
 
+  proof is_lowest_in_heap(self, offset, length)
   gather(edit @region[..@records_start], @frame_size, [block], offset)
   @ledger.join(edit @region[@records_start..], [block], offset, length)
 }

@@ -70,6 +70,18 @@ proof fn has_room_in_ledger(heap: AudioHeap, pieces: [Block], leading: Int) {
   }
 }
 
+// The ledger finds room for a block to grow to this offset just if the frames up to there are free.
+proof fn has_room_to_grow(heap: AudioHeap, block: Block, to: Int) {
+  require heap.is_live(block), to > block.end()
+
+  spec room = heap.ledger.room_in_place(heap.records(), [block])
+  claim heap.is_free(block.end(), to) == (block.offset + room >= to)
+  claim heap.is_free(block.end(), to) == heap.ledger.is_free(heap.records(), block.end(), to)
+
+  is_alone(heap, block)
+  prove heap.is_free(block.end(), to) == heap.ledger.can_reach(heap.records(), block, to)
+}
+
 proof fn is_lowest_in_heap(heap: AudioHeap, offset: Int, frames: Int) {
   require heap.ledger.is_free(heap.records(), offset, offset + frames)
   require every from: Size {
