@@ -291,10 +291,7 @@ pub fn Ledger.room_in_place(self, records: [u8], pieces: [Block]) -> Size {
   for i in 1..pieces.size {
     invariant count == i and @shape.has(next) and @is_run(records, pieces, count, next)
 
-    proof {
-      neighbors_are_next(self, records, pieces[i - 1], pieces[i], next)
-      laid_out(all, @shape, pieces[i].slot)
-    }
+    proof neighbors_are_next(self, records, pieces[i - 1], pieces[i], next)
 
     if pieces[i].slot != next { break }
     next = tree.next(records, @shape, next)

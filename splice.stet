@@ -591,6 +591,7 @@ pub fn AudioHeap.make_room(edit self, frames: Int) -> List<Move> fails Refusal {
   proof clearing_starts(self, stretch, frames)
   spec var reached = stretch.from + 1
   while @block_from(to) is some(original) and original.offset < stretch.to {
+    // The blocks that it has passed lie end to end below `to`, and nothing has been lost.
     invariant @is_clearing(old self, stretch, moves, to, reached)
     decreases stretch.to - reached
 

@@ -97,7 +97,6 @@ proof fn release_lays_out(
   laid_out(before, was, next)
 
   prove every rank in 0..shape.order.size { is_tiled_at(after, shape, rank) } by {
-    tiled(before, was, rank - 1)
     tiled(before, was, rank + 1)
   }
 }
@@ -186,10 +185,7 @@ proof fn division_lays_out(
 
   claim is_sound(after, shape)
 
-  prove every rank in 0..shape.order.size { is_tiled_at(after, shape, rank) } by {
-    tiled(before, was, rank - 1)
-    tiled(before, was, rank)
-  }
+  prove every rank in 0..shape.order.size { is_tiled_at(after, shape, rank) }
 }
 
 // A block that grows over free frames alone stays short of the next one.

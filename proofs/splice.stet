@@ -78,7 +78,6 @@ proof fn has_room_to_grow(heap: AudioHeap, block: Block, to: Int) {
   claim heap.is_free(block.end(), to) == (block.offset + room >= to)
   claim heap.is_free(block.end(), to) == heap.ledger.is_free(heap.records(), block.end(), to)
 
-  is_alone(heap, block)
   prove heap.is_free(block.end(), to) == heap.ledger.can_reach(heap.records(), block, to)
 }
 
