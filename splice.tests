@@ -488,11 +488,12 @@ test "a block is lengthened over the free frames after it" {
   expect heap.block_count() == 4 and heap.free_frames() == 25
 }
 
-test "a block can be lengthened to the end of the heap, and no further" {
+test "a block can be lengthened to the end of the heap, and then slides down" {
   var (heap, _, _, _, d) = scattered_heap()
   longer = heap.expect_longer(d, 10, 70)
-  expect heap.lengthen(longer, 1) fails :no_hole
+  expect heap.lengthen(longer, 11) fails :no_hole
   expect span(longer) == (70, 30) and heap.is_live(longer)
+  expect span(heap.expect_longer(longer, 1, 60)) == (60, 31)
 }
 
 test "a block is lengthened where it is, even when a lower hole would hold it" {
@@ -536,6 +537,32 @@ test "a block's own frames don't count toward the hole that it's lengthened into
   var (heap, blocks) = heap_with(each(11, 12), 2, [(3, 3), (6, 1)])
   expect heap.lengthen(blocks[0], 3) fails :no_hole
   _ = heap.expect_longer(blocks[0], 1, 7)
+}
+
+test "a take slides down into the free frames before it, if they're enough" {
+  var (heap, blocks) = heap_with(100, 1, [(10, 90)])
+  before = heap.snapshot()
+  expect heap.lengthen(blocks[0], 11) fails :no_hole
+  expect heap.snapshot() == before
+
+  longer = heap.expect_longer(blocks[0], 1, 0)
+  expect span(longer) == (0, 91) and heap.audio(longer).starts_with(numbers_of(blocks[0]))
+  expect heap.free_frames() == 9
+}
+
+test "the free frames on both sides of a block count toward lengthening it" {
+  var (heap, _, _, c, _) = scattered_heap()
+  expect heap.lengthen(c, 16) fails :no_hole
+
+  (frames, length, free) = each((15, 20, 20), (11, 16, 24))
+  expect span(heap.expect_longer(c, frames, 50)) == (50, length) and heap.free_frames() == free
+}
+
+test "a take that's hemmed in is refused, though plenty is free" {
+  var (heap, blocks) = heap_with(100, 8, [(0, 60), (60, 1)])
+  before = heap.snapshot()
+  expect heap.lengthen(blocks[0], 1) fails :no_hole
+  expect heap.snapshot() == before
 }
 
 test "lengthening doesn't make room, but goes through once the caller has" {
