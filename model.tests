@@ -40,6 +40,10 @@ fn Model.lowest_hole(self, frames: Int) -> Int? {
   none
 }
 
+fn leading_free(frames: [Frame?]) -> Int {
+  frames.find_where(frame => frame is not none) else frames.size
+}
+
 fn Model.put(edit self, offset: Int, contents: [List<u8>], is_pinned: Bool = false) -> Int {
   @last_owner += 1
   if is_pinned { @pinned.add(@last_owner) }
@@ -64,9 +68,18 @@ fn Model.lengthen(edit self, owner: Int, added: [List<u8>]) -> List<Int> {
   start = @offsets(owner).first() else fail Refusal.stale_block
   if added.is_empty() { fail Refusal.bad_size }
   contents = @contents(owner) + added
-  after = @frames[start + @offsets(owner).size..].first_items(added.size)
-  can_stay = after.count(frame => frame is none) == added.size
-  offset = if can_stay { start } else { @lowest_hole(contents.size) else fail Refusal.no_hole }
+  before = leading_free(@frames[..start].reversed())
+  after = leading_free(@frames[start + @offsets(owner).size..])
+  offset = if after >= added.size {
+    start
+  } else if @lowest_hole(contents.size) is some(hole) {
+    hole
+  } else if before + after >= added.size and not @pinned.has(owner) {
+    start - before
+  } else {
+    fail Refusal.no_hole
+  }
+
   if offset != start and @pinned.has(owner) { fail Refusal.pinned }
   @clear(owner)
   [@put(offset, contents, @pinned.has(owner))]
@@ -230,7 +243,8 @@ fn Pair.allocate(edit self, edit rng: random.Rng) {
 fn Pair.lengthen(edit self, edit rng: random.Rng) {
   owner = @pick(edit rng) else return
   block = @block(owner)
-  added = noise(edit rng, rng.below(@heap.largest_hole() + 3))
+  most = if rng.below(4) == 0 { @heap.free_frames() } else { @heap.largest_hole() }
+  added = noise(edit rng, rng.below(most + 3))
   @both(
     (edit model) => model.lengthen(owner, added),
     (edit heap) => {

@@ -243,11 +243,21 @@ pub fn AudioHeap.lengthen(edit self, block: Block, frames: Int) -> Block fails R
   } else if can_stay {
     succeeds and result.offset == block.offset and @has_same_audio(old self)
   } else if block.frames + frames > (old self).largest_hole() {
-    fails :no_hole
+    fails :no_hole or (succeeds and (old self).starts_gap_before(result.offset, block))
   } else if (old self).has_pin(block) {
     fails :pinned
   } else {
     succeeds and (old self).is_lowest_free(result.offset, block.frames + frames)
+  }
+
+  // A block that may move is never refused while there's anywhere that the longer one could lie.
+  claim every from: Size {
+    if frames > 0
+        and (old self).is_live(block)
+        and not (old self).has_pin(block)
+        and (old self).is_free_but_for([block], from, from + block.frames + frames) {
+      succeeds
+    }
   }
 
   claim if can_stay { gather never called }
@@ -786,6 +796,22 @@ pub spec fn AudioHeap.is_free(self, from: Int, to: Int) -> Bool {
 spec fn AudioHeap.is_lowest_free(self, offset: Int, frames: Int) -> Bool {
   @is_free(offset, offset + frames) and every from: Size {
     if @is_free(from, from + frames) { offset <= from }
+  }
+}
+
+// The frames between these offsets are in the heap, and each is free or in one of these blocks.
+spec fn AudioHeap.is_free_but_for(self, blocks: [Block], from: Int, to: Int) -> Bool {
+  0 <= from <= to <= @capacity and every block: Block {
+    if @is_live(block) {
+      blocks.has(block) or block.end() <= from or to <= block.offset
+    }
+  }
+}
+
+// The free frames straight before the block start at this offset.
+spec fn AudioHeap.starts_gap_before(self, offset: Int, block: Block) -> Bool {
+  @is_free(offset, block.offset) and every from: Size {
+    if @is_free(from, block.offset) { offset <= from }
   }
 }
 
