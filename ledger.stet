@@ -178,6 +178,19 @@ pub fn Ledger.lowest_hole(self, records: [u8], frames: Size) -> Size? {
   hole_start(records, next)
 }
 
+// Returns where the free frames straight before a block start, and where those straight after it
+// end.
+pub fn Ledger.room_around(self, records: [u8], block: Block) -> (Size, Size) {
+  proved require @is_valid(records), @holds(records, block)
+  claim never panics
+  claim terminates
+  claim @is_room_around(records, block, result.0, result.1)
+
+  next = tree.next(records, @shape, block.slot)
+  proof holes_are_around(self, records, block, next)
+  (hole_start(records, block.slot), record.get(records, next, :offset))
+}
+
 // Of the stretches from one hole to another that have this many free frames and no pinned block,
 // returns the one whose blocks have the fewest frames, and the lowest on a tie. No hole may be that
 // large by itself. It passes each record at most twice.
@@ -278,10 +291,6 @@ pub fn Ledger.room_in_place(self, records: [u8], pieces: [Block]) -> Size {
     if @has_room_behind(records, pieces, leading) { result >= total_frames(pieces) }
   }
 
-  claim every to: Int {
-    if @can_reach(records, pieces[0], to) { pieces[0].offset + result >= to }
-  }
-
   spec all = view(records)
   proof laid_out(all, @shape, pieces[0].slot)
 
@@ -310,13 +319,6 @@ pub fn Ledger.room_in_place(self, records: [u8], pieces: [Block]) -> Size {
     }
   } by {
     run_reaches(self, records, pieces, count, next, leading)
-  }
-
-  prove every to: Int {
-    if @can_reach(records, pieces[0], to) { all.entry(next).offset >= to }
-  } by {
-    stops_at_next(self, records, pieces[0], to)
-    in_order(all, @shape, @shape.slot(@shape.rank(pieces[0].slot) + 1), next)
   }
 
   record.get(records, next, :offset) - pieces[0].offset

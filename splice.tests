@@ -513,7 +513,7 @@ test "a lengthening that's refused changes nothing" {
   var (heap, _, b, _, _) = scattered_heap()
   before = heap.snapshot()
   expect heap.lengthen(b, each(0, -1, Int.min_value())) fails :bad_size
-  expect heap.lengthen(b, each(6, 70, 71, Int.max_value())) fails :no_hole
+  expect heap.lengthen(b, each(16, 70, 71, Int.max_value())) fails :no_hole
   expect heap.snapshot() == before
 }
 
@@ -533,10 +533,11 @@ test "a block that can't grow where it is moves to the lowest hole, and frees it
   expect heap.free_frames() == 54 and span(heap.allocate(44)) == (26, 44)
 }
 
-test "a block's own frames don't count toward the hole that it's lengthened into" {
+test "a block only slides if no hole holds it, even when the slide would take it lower" {
   var (heap, blocks) = heap_with(each(11, 12), 2, [(3, 3), (6, 1)])
-  expect heap.lengthen(blocks[0], 3) fails :no_hole
-  _ = heap.expect_longer(blocks[0], 1, 7)
+  expect heap.lengthen(blocks[0], 4) fails :no_hole
+  (frames, offset) = each((1, 7), (3, 0))
+  _ = heap.expect_longer(blocks[0], frames, offset)
 }
 
 test "a take slides down into the free frames before it, if they're enough" {
@@ -567,10 +568,10 @@ test "a take that's hemmed in is refused, though plenty is free" {
 
 test "lengthening doesn't make room, but goes through once the caller has" {
   var (heap, _, _, c, d) = scattered_heap()
-  expect heap.lengthen(c, 11) fails :no_hole
-  _ = heap.expect_moves(16, [d], [60])
-  longer = heap.expect_longer(c, 11, 80)
-  expect span(longer) == (80, 16) and heap.audio(longer).starts_with(numbers_of(c))
+  expect heap.lengthen(c, 16) fails :no_hole
+  moved = heap.expect_moves(21, [c, d], [50, 55])
+  longer = heap.expect_longer(moved[0], 16, 75)
+  expect span(longer) == (75, 21) and heap.audio(longer).starts_with(numbers_of(c))
 }
 
 test "lengthening needs no spare record, whether or not the block moves" {

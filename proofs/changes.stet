@@ -220,3 +220,40 @@ proof fn stops_at_previous(ledger: Ledger, records: [u8], block: Block, from: In
 pub spec fn Ledger.can_reach(self, records: [u8], block: Block, to: Int) -> Bool {
   to <= block.end() or @is_free(records, block.end(), to)
 }
+
+// The frames on each side of the block are free as far as these offsets, and no further.
+pub spec fn Ledger.is_room_around(self, records: [u8], block: Block, low: Int, high: Int) -> Bool {
+  @is_free(records, low, block.offset)
+    and @is_free(records, block.end(), high)
+    and (every from: Int {
+      if @is_free(records, from, block.offset) { low <= from }
+    })
+    and every to: Int {
+      if @is_free(records, block.end(), to) { to <= high }
+    }
+}
+
+proof fn holes_are_around(ledger: Ledger, records: [u8], block: Block, next: Int) {
+  require ledger.is_valid(records), ledger.holds(records, block)
+  require ledger.shape.rank(next) == ledger.shape.rank(block.slot) + 1
+
+  spec low = start(view(records).entry(block.slot))
+  spec high = view(records).entry(next).offset
+  claim ledger.is_room_around(records, block, low, high)
+
+  laid_out(view(records), ledger.shape, block.slot)
+  laid_out(view(records), ledger.shape, next)
+  hole_is_free(ledger, records, block.slot)
+  hole_is_free(ledger, records, next)
+  prove every from: Int {
+    if ledger.is_free(records, from, block.offset) { low <= from }
+  } by {
+    stops_at_previous(ledger, records, block, from)
+  }
+
+  prove every to: Int {
+    if ledger.is_free(records, block.end(), to) { to <= high }
+  } by {
+    stops_at_next(ledger, records, block, to)
+  }
+}

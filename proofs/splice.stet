@@ -70,15 +70,28 @@ proof fn has_room_in_ledger(heap: AudioHeap, pieces: [Block], leading: Int) {
   }
 }
 
-// The ledger finds room for a block to grow to this offset just if the frames up to there are free.
-proof fn has_room_to_grow(heap: AudioHeap, block: Block, to: Int) {
-  require heap.is_live(block), to > block.end()
+// A longer block can only lie in a hole, or in the room around the old one.
+proof fn has_room_around(heap: AudioHeap, block: Block, low: Size, high: Size, length: Size) {
+  require heap.is_live(block), length > block.frames
+  require heap.ledger.is_room_around(heap.records(), block, low, high)
+  claim heap.starts_gap_before(low, block)
+  claim heap.is_free(block.end(), block.offset + length) == (block.offset + length <= high)
+  claim every from: Size {
+    if heap.is_free_but_for([block], from, from + length) {
+      length <= heap.largest_hole() or low + length <= high
+    }
+  } by {
+    is_alone(heap, block)
+    if block.avoids(from, from + length) {
+      free_frames_make_a_hole(heap, from, from + length)
+    } else {
+      prove from >= block.offset or heap.ledger.is_free(heap.records(), from, block.offset)
+      prove heap.ledger.can_reach(heap.records(), block, from + length)
+    }
+  }
 
-  spec room = heap.ledger.room_in_place(heap.records(), [block])
-  claim heap.is_free(block.end(), to) == (block.offset + room >= to)
-  claim heap.is_free(block.end(), to) == heap.ledger.is_free(heap.records(), block.end(), to)
-
-  prove heap.is_free(block.end(), to) == heap.ledger.can_reach(heap.records(), block, to)
+  prove heap.is_free(block.end(), block.offset + length)
+    == heap.ledger.is_free(heap.records(), block.end(), block.offset + length)
 }
 
 proof fn is_lowest_in_heap(heap: AudioHeap, offset: Int, frames: Int) {

@@ -63,6 +63,7 @@ fn slide_take(frame_size: Int, far: Int) {
   audio = copy heap.audio(high)
   [move] = heap.make_room(200) else panic("just the take should have moved")
   check(heap, move.replacement, far, audio, "slid down")
+  _ = lengthen(edit heap, heap.trim_start(move.replacement, 100), 250, far, "slid to lengthen it")
 }
 
 // Lengthens a block, and checks that the result has its audio and then the added frames.
