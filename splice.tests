@@ -593,3 +593,16 @@ test "a pinned block isn't moved to lengthen it, and the pin is only blamed if t
   heap.unpin(c)
   _ = heap.expect_longer(c, 40, 10)
 }
+
+test "a pinned take is refused as pinned, and not sent to make room that it couldn't use" {
+  var (heap, _, _, c, _) = scattered_heap()
+  heap.pin(c)
+  before = heap.snapshot()
+  expect heap.lengthen(c, each(11, 16, Int.max_value())) fails :pinned
+  expect heap.lengthen(c, 0) fails :bad_size
+  expect heap.snapshot() == before
+
+  longer = heap.expect_longer(c, 10, 55)
+  expect span(longer) == (55, 15) and heap.is_pinned(longer)
+  expect heap.lengthen(c, 11) fails :stale_block
+}
