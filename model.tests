@@ -72,15 +72,16 @@ fn Model.lengthen(edit self, owner: Int, added: [List<u8>]) -> List<Int> {
   after = leading_free(@frames[start + @offsets(owner).size..])
   offset = if after >= added.size {
     start
+  } else if @pinned.has(owner) {
+    fail Refusal.pinned
   } else if @lowest_hole(contents.size) is some(hole) {
     hole
-  } else if before + after >= added.size and not @pinned.has(owner) {
+  } else if before + after >= added.size {
     start - before
   } else {
     fail Refusal.no_hole
   }
 
-  if offset != start and @pinned.has(owner) { fail Refusal.pinned }
   @clear(owner)
   [@put(offset, contents, @pinned.has(owner))]
 }

@@ -243,13 +243,16 @@ pub fn AudioHeap.lengthen(edit self, block: Block, frames: Int) -> Block fails R
     fails :bad_size
   } else if can_stay {
     succeeds and result.offset == block.offset and @has_same_audio(old self)
-  } else if block.frames + frames > (old self).largest_hole() {
-    fails :no_hole or (succeeds and (old self).starts_gap_before(result.offset, block))
   } else if (old self).has_pin(block) {
     fails :pinned
+  } else if block.frames + frames > (old self).largest_hole() {
+    fails :no_hole or (succeeds and (old self).starts_gap_before(result.offset, block))
   } else {
     succeeds and (old self).is_lowest_free(result.offset, block.frames + frames)
   }
+
+  // The caller is only sent to make room for a block that could use it.
+  claim if fails :no_hole { (old self).is_live(block) and not (old self).has_pin(block) }
 
   // A block that may move is never refused while there's anywhere that the longer one could lie.
   claim every from: Size {
