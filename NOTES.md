@@ -1,12 +1,5 @@
 # Notes
 
-## Open questions
-- **What should lengthening do with a pinned block that can't grow where it is?** The ticket "Let a
-  take run long" has every such block copied to a hole, and doesn't mention pins, but rule 7 forbids
-  the move. So for now it's refused with `:pinned`, and the caller can unpin it and try again.
-- **And if no hole would hold it either?** For now that's `:no_hole`, as the ticket says, although
-  a consolidation puts `:pinned` first. Making room then only helps if the block is unpinned too.
-
 ## Rules that must always hold
 1. The audio that I keep stays at the same offsets, with the same values, through every cut. A cut
    never copies any.

@@ -228,9 +228,9 @@ pub fn AudioHeap.allocate(edit self, frames: Int) -> Block fails Refusal {
 // frames aren't cleared. It never needs a spare record.
 //
 // If that many frames are free straight after the block, it takes them, and no audio is copied.
-// Otherwise it's copied to the lowest hole that holds the whole new length, which is chosen before
-// its own frames are freed. With no such hole, it slides down to the start of the free frames
-// before it, if those and the ones after it are enough. A pinned block is never moved.
+// Otherwise it's refused if it's pinned, or else copied to the lowest hole that holds the whole new
+// length, which is chosen before its own frames are freed. With no such hole, it slides down to the
+// start of the free frames before it, if those and the ones after it are enough.
 pub fn AudioHeap.lengthen(edit self, block: Block, frames: Int) -> Block fails Refusal {
   spec can_stay = (old self).is_free(block.end(), block.end() + frames)
   claim never allocates
@@ -289,24 +289,23 @@ pub fn AudioHeap.lengthen(edit self, block: Block, frames: Int) -> Block fails R
     ledger.all_are_counted(@ledger, @records())
   }
 
-  if frames > @capacity - block.frames { fail :no_hole }
-
-  length = block.frames + frames
   (low, high) = @ledger.room_around(@records(), block)
-  proof has_room_around(self, block, low, high, length)
-  if block.offset + length <= high {
+  proof has_room_around(self, block, low, high, block.frames + frames)
+  if frames <= high - block.end() {
     return @ledger.resize(edit @region[@records_start..], block, block.offset, block.end() + frames)
   }
 
-  if @ledger.lowest_hole(@records(), length) is some(offset) {
-    if @ledger.is_pinned(@records(), block) { fail :pinned }
+  if @ledger.is_pinned(@records(), block) { fail :pinned }
+  if frames > @capacity - block.frames { fail :no_hole }
 
+  length = block.frames + frames
+  if @ledger.lowest_hole(@records(), length) is some(offset) {
     proof is_lowest_in_heap(self, offset, length)
     gather(edit @region[..@records_start], @frame_size, [block], offset)
     return @ledger.join(edit @region[@records_start..], [block], offset, length)
   }
 
-  if low + length > high or @ledger.is_pinned(@records(), block) { fail :no_hole }
+  if low + length > high { fail :no_hole }
   gather(edit @region[..@records_start], @frame_size, [block], low)
   @ledger.resize(edit @region[@records_start..], block, low, low + length)
 }

@@ -580,14 +580,13 @@ test "lengthening needs no spare record, whether or not the block moves" {
   expect span(moved) == (4, 5) and span(heap.expect_longer(moved, 1, 4)) == (4, 6)
 }
 
-test "a pinned block isn't moved to lengthen it, and the pin is only blamed if there's a hole" {
+test "a pinned block isn't moved to lengthen it, and the pin is blamed whatever holes there are" {
   var (heap, _, b, c, _) = scattered_heap()
   heap.release(b)
   heap.pin(c)
   before = heap.snapshot()
   expect heap.lengthen(c, 0) fails :bad_size
-  expect heap.lengthen(c, each(11, 40)) fails :pinned
-  expect heap.lengthen(c, each(41, Int.max_value())) fails :no_hole
+  expect heap.lengthen(c, each(11, 40, 41, 56, Int.max_value())) fails :pinned
   expect heap.snapshot() == before
 
   heap.unpin(c)

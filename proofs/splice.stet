@@ -71,7 +71,7 @@ proof fn has_room_in_ledger(heap: AudioHeap, pieces: [Block], leading: Int) {
 }
 
 // A longer block can only lie in a hole, or in the room around the old one.
-proof fn has_room_around(heap: AudioHeap, block: Block, low: Size, high: Size, length: Size) {
+proof fn has_room_around(heap: AudioHeap, block: Block, low: Size, high: Size, length: Int) {
   require heap.is_live(block), length > block.frames
   require heap.ledger.is_room_around(heap.records(), block, low, high)
   claim heap.starts_gap_before(low, block)
