@@ -1,7 +1,7 @@
-// A heap of two-byte frames, whose bytes are numbered from 0.
+// A heap of two-byte frames, whose bytes are numbered from 0, and again after 255.
 fn numbered_heap(capacity: Int, max_blocks: Int) -> AudioHeap {
   var heap = AudioHeap.new(capacity, 2, max_blocks)
-  for i in 0..2 * capacity { heap.region[i] = u8(i) }
+  for i in 0..2 * capacity { heap.region[i] = u8.wrap(i) }
   heap
 }
 
@@ -213,13 +213,11 @@ test "a piece from elsewhere is copied in behind the first, if it fits" {
   expect heap.layout() == [(1, 4)] and heap.audio(joined) == [2, 3, 4, 5, 6, 7, 0, 1]
 }
 
-test "a retake that fits a hollow takes two calls, if no hole holds the whole take" {
+test "a retake that fits a hollow can also be put in by two calls" {
   var heap = numbered_heap(5, 3)
   whole = heap.allocate(4)
   retake = heap.allocate(1)
   (before, after) = heap.hollow(whole, 1, 2)
-  expect heap.consolidate([before, retake, after]) fails :no_hole
-
   patched = heap.consolidate([before, retake])
   joined = heap.consolidate([patched, after])
   expect heap.layout() == [(0, 4)] and heap.audio(joined) == [0, 1, 8, 9, 4, 5, 6, 7]
@@ -315,7 +313,7 @@ fn scattered_heap() -> (AudioHeap, Block, Block, Block, Block) {
 
 // The bytes that a numbered heap starts with in a block's frames.
 fn numbers_of(block: Block) -> List<u8> {
-  List.filled_by(2 * block.frames, i => u8(2 * block.offset + i))
+  List.filled_by(2 * block.frames, i => u8.wrap(2 * block.offset + i))
 }
 
 fn span(block: Block) -> (Int, Int) { (block.offset, block.frames) }
@@ -380,6 +378,54 @@ test "a pin is blamed after a repeat and ahead of having no hole, and only if it
   expect heap.consolidate([a, d, a]) fails :repeated_block
   expect heap.consolidate([a, d]) fails :pinned
   expect heap.snapshot() == before
+}
+
+// Consolidates pieces in a numbered heap, and expects their audio in order at this offset.
+fn AudioHeap.expect_joined(edit self, pieces: [Block], offset: Int, frames: Int) -> Block {
+  joined = @consolidate(pieces)
+  expect span(joined) == (offset, frames) and @audio(joined) == pieces.flat_map(numbers_of)
+  joined
+}
+
+test "a retake goes into a hollow that it fits, hole or no hole, and pinned end or not" {
+  var (heap, blocks) = heap_with(each(100, 200), 3, [(0, 40), (50, 40), (90, 10)])
+  is_pinned = each(true, false)
+  if is_pinned { heap.pin(blocks[1]) }
+  joined = heap.expect_joined([blocks[0], blocks[2], blocks[1]], 0, 90)
+  expect heap.is_pinned(joined) == is_pinned
+}
+
+test "a shorter retake has the rest slide down, unless that's pinned" {
+  var (heap, blocks) = heap_with(100, 3, [(0, 40), (50, 40), (92, 8)])
+  pieces = [blocks[0], blocks[2], blocks[1]]
+  heap.pin(blocks[1])
+  before = heap.snapshot()
+  expect heap.consolidate(pieces) fails :pinned
+  expect heap.snapshot() == before
+
+  heap.unpin(blocks[1])
+  _ = heap.expect_joined(pieces, 0, 88)
+}
+
+test "a retake that's longer than its hollow needs a hole for the whole take" {
+  var (heap, blocks) = heap_with(each(101, 200), 3, [(0, 40), (50, 40), (90, 11)])
+  pieces = [blocks[0], blocks[2], blocks[1]]
+  if heap.capacity == 101 {
+    before = heap.snapshot()
+    expect heap.consolidate(pieces) fails :no_hole
+    expect heap.snapshot() == before
+  } else {
+    _ = heap.expect_joined(pieces, 101, 91)
+  }
+}
+
+test "a piece may cover one that's listed before it, but not a later one or another block" {
+  var (heap, a, b, c, d) = scattered_heap()
+  expect heap.consolidate([a, d, b]) fails :no_hole
+  expect heap.consolidate([a, c, d]) fails :no_hole
+
+  _ = heap.expect_joined([a, c, b, d], 0, 65)
+  expect heap.free_frames() == 35 and heap.largest_hole() == 35
 }
 
 test "the cost of room is that of the cheapest stretch with no pinned block" {
