@@ -108,12 +108,18 @@ fn Model.consolidate(edit self, pieces: [Int]) -> List<Int> {
   if pieces.any(piece => @offsets(piece).is_empty()) { fail Refusal.stale_block }
   if Set.of(pieces).size < pieces.size { fail Refusal.repeated_block }
 
-  // It can stay if the blocks that it would cover are the first few pieces, in order.
+  // It can stay if each frame would go to one that's free, or its own piece's, or an earlier
+  // piece's.
   contents = pieces.flat_map(piece => @contents(piece))
   start = @offsets(pieces[0])[0]
-  end = start + contents.size
-  covered = @owners().filter(owner => @offsets(owner).any(i => start <= i < end))
-  can_stay = end <= @frames.size and pieces.starts_with(covered)
+  var to = start, can_stay = start + contents.size <= @frames.size
+  for i, piece in pieces {
+    for _ in @offsets(piece) {
+      if can_stay and @frames[to] is some(frame) { can_stay = pieces[..i + 1].has(frame.owner) }
+      to += 1
+    }
+  }
+
   place = if can_stay { start } else { @lowest_hole(contents.size) }
 
   // Each pinned frame has to end up where it is now.

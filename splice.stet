@@ -506,6 +506,10 @@ pub fn AudioHeap.consolidate(edit self, pieces: [Block]) -> Block fails Refusal 
     succeeds or (old self).has_any_pin(pieces)
   }
 
+  claim if may_stay and (old self).fits_in_place(pieces) {
+    succeeds and result.offset == pieces[0].offset
+  }
+
   claim if may_stay and (old self).can_close_up(pieces) {
     succeeds and result.offset == pieces[0].offset
   }
@@ -517,7 +521,11 @@ pub fn AudioHeap.consolidate(edit self, pieces: [Block]) -> Block fails Refusal 
   }
 
   claim if succeeds {
-    result.offset == pieces[0].offset or (old self).is_lowest_free(result.offset, total)
+    if (old self).fits_in_place(pieces) {
+      result.offset == pieces[0].offset
+    } else {
+      (old self).is_lowest_free(result.offset, total)
+    }
   }
 
   claim if (old self).can_merge(pieces) {
@@ -873,9 +881,12 @@ spec fn AudioHeap.is_true_of_join(self, refusal: Refusal, pieces: [Block]) -> Bo
     :bad_size => pieces.is_empty()
     :stale_block => any piece in pieces { not @is_live(piece) }
     :repeated_block => not ledger.are_distinct(pieces)
-    :pinned => @are_pieces(pieces) and @has_any_pin(pieces)
+    :pinned => @are_pieces(pieces)
+      and @has_any_pin(pieces)
+      and not (@fits_in_place(pieces) and @keeps_pins_at(pieces, pieces[0].offset))
     :no_hole => @are_pieces(pieces)
       and not @has_any_pin(pieces)
+      and not @fits_in_place(pieces)
       and pieces.sum(piece => piece.frames) > @largest_hole()
     else => false
   }
@@ -955,6 +966,21 @@ spec fn is_one_run(pieces: [Block]) -> Bool {
 // There's at least one piece, they're all live, and none is listed twice.
 spec fn AudioHeap.are_pieces(self, pieces: [Block]) -> Bool {
   pieces.size > 0 and (every piece in pieces { @is_live(piece) }) and ledger.are_distinct(pieces)
+}
+
+// If the pieces are laid end to end from where the first one is, each covers only free frames, its
+// own, and those of the pieces listed before it.
+spec fn AudioHeap.fits_in_place(self, pieces: [Block]) -> Bool {
+  every i in 0..pieces.size {
+    @is_free_but_for(pieces[..i + 1], end_of_first(pieces, i), end_of_first(pieces, i + 1))
+  }
+}
+
+// Where this many of the pieces end, if they're laid end to end from where the first one is.
+spec fn end_of_first(pieces: [Block], count: Int) -> Int {
+  require 0 <= count <= pieces.size, pieces.size > 0
+
+  pieces[0].offset + ledger.total_frames(pieces[..count])
 }
 
 // The pieces are in order, with no other block among them.
