@@ -277,51 +277,42 @@ pub fn Ledger.has_repeat(self, edit records: [u8], blocks: [Block]) -> Bool {
   found
 }
 
-// Counts the frames from the first piece to the first block that's in the way. The pieces that
-// follow it in order aren't in the way, since each can slide down before its frames are needed.
-pub fn Ledger.room_in_place(self, records: [u8], pieces: [Block]) -> Size {
+// Whether the pieces, which have this many frames in all, can be laid end to end from where the
+// first one is. Each may cover free frames, its own and those of the pieces listed before it.
+pub fn Ledger.fits_in_place(self, records: [u8], pieces: [Block], frames: Size) -> Bool {
   require pieces.size > 0
   proved require @is_valid(records), @holds_all(records, pieces), are_distinct(pieces)
+  proved require frames == total_frames(pieces)
   claim never panics
   claim terminates
-  claim @is_free_but_for(records, pieces, pieces[0].offset, pieces[0].offset + result)
-  claim if result >= total_frames(pieces) { can_gather(pieces, pieces[0].offset) }
-  claim if @are_neighbors(records, pieces) { result >= total_frames(pieces) }
-  claim every leading in 1..=pieces.size {
-    if @has_room_behind(records, pieces, leading) { result >= total_frames(pieces) }
-  }
+  claim result == @can_lay(records, pieces, pieces[0].offset)
 
-  spec all = view(records)
-  proof laid_out(all, @shape, pieces[0].slot)
+  from = pieces[0].offset
+  end = from + frames
 
-  var next = tree.next(records, @shape, pieces[0].slot)
+  // `next` passes one record for each piece that starts among those frames. It only gets clear of
+  // them if no other block starts there too.
+  var to: Int = from, next = pieces[0].slot
+  for done, piece in pieces {
+    invariant to == from + total_frames(pieces[..done]) and can_gather(pieces[..done], from)
+    invariant @shape.rank(next)
+      == @shape.rank(pieces[0].slot) + starting_in(pieces[..done], from, end).size
 
-  spec var count = 1
-  for i in 1..pieces.size {
-    invariant count == i and @shape.has(next) and @is_run(records, pieces, count, next)
-
-    proof neighbors_are_next(self, records, pieces[i - 1], pieces[i], next)
-
-    if pieces[i].slot != next { break }
-    next = tree.next(records, @shape, next)
     proof {
-      in_order(all, @shape, pieces[i].slot, next)
-      in_bounds(all, @shape, next)
+      are_apart(self, records, piece, pieces[0])
+      take_up_ranks(self, records, pieces[..done + 1], end, tree.end)
     }
 
-    spec count += 1
-  }
-
-  proof run_is_room(self, records, pieces, count, next)
-  prove every leading in 1..=pieces.size {
-    if @has_room_behind(records, pieces, leading) {
-      all.entry(next).offset >= pieces[0].offset + total_frames(pieces)
+    if from <= piece.offset < end {
+      if piece.offset < to { return false }
+      next = tree.next(records, @shape, next)
     }
-  } by {
-    run_reaches(self, records, pieces, count, next, leading)
+
+    to += piece.frames
   }
 
-  record.get(records, next, :offset) - pieces[0].offset
+  proof counting_finds_others(self, records, pieces, end, next)
+  record.get(records, next, :offset) >= end
 }
 
 // Makes a block at the start of the lowest hole that's large enough. There has to be such a hole,

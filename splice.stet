@@ -470,11 +470,10 @@ pub fn AudioHeap.trim_end(edit self, block: Block, frames: Int) -> Block fails R
 // Replaces the pieces with one block that has their audio, in the order given. It never needs a
 // spare record.
 //
-// The block starts where the first piece does if there's room: that piece stays, those that follow
-// it in order slide down over the holes between them, and any others are copied in behind. So
-// pieces that are adjacent and in order aren't copied at all. Otherwise they're all copied to the
-// lowest hole that holds them. It's refused if that would move a pinned piece, and the block is
-// pinned if any piece was.
+// The block starts where the first piece does if, laid end to end from there, each piece would
+// cover only free frames, its own, or those of pieces listed before it. A piece that's already in
+// its place isn't copied. Otherwise they're all copied to the lowest hole that holds them. It's
+// refused if that would move a pinned piece, and the block is pinned if any piece was.
 pub fn AudioHeap.consolidate(edit self, pieces: [Block]) -> Block fails Refusal {
   spec total = pieces.sum(piece => piece.frames)
   spec may_stay =
@@ -542,6 +541,7 @@ pub fn AudioHeap.consolidate(edit self, pieces: [Block]) -> Block fails Refusal 
     proof {
       lie_end_to_end(self, pieces)
       lie_in_place(pieces)
+      fit_if_laid(self, pieces)
       ledger.pieces_fit(@ledger, @records(), pieces)
     }
 
@@ -551,16 +551,20 @@ pub fn AudioHeap.consolidate(edit self, pieces: [Block]) -> Block fails Refusal 
 
   if @ledger.has_repeat(edit @region[@records_start..], pieces) { fail :repeated_block }
   prove identical(self, old self)
-  proof ledger.pieces_fit(@ledger, @records(), pieces)
-  proof if @can_close_up(pieces) { have_nothing_between(self, pieces) }
+  proof {
+    ledger.pieces_fit(@ledger, @records(), pieces)
+    fit_if_laid(self, pieces)
+    if @can_close_up(pieces) { close_up_in_place(self, pieces) }
+  }
+
   prove every leading in 1..=pieces.size {
-    if @has_room_behind(pieces, leading) { @ledger.has_room_behind(@records(), pieces, leading) }
+    if @has_room_behind(pieces, leading) { @fits_in_place(pieces) }
   } by {
-    has_room_in_ledger(self, pieces, leading)
+    fit_with_room_behind(self, pieces, leading)
   }
 
   frames = count_frames(pieces)
-  offset = if @ledger.room_in_place(@records(), pieces) >= frames {
+  offset = if @ledger.fits_in_place(@records(), pieces, frames) {
     pieces[0].offset
   } else {
     @ledger.lowest_hole(@records(), frames) else {

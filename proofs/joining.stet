@@ -29,21 +29,15 @@ pub spec fn Ledger.is_free_but_for(
   }
 }
 
-// Only free frames lie between each piece and the next.
-pub spec fn Ledger.are_neighbors(self, records: [u8], pieces: [Block]) -> Bool {
-  every i in 1..pieces.size { @is_free(records, pieces[i - 1].end(), pieces[i].offset) }
-}
-
-// The leading pieces are neighbors, and any more frames that all the pieces need are free.
-pub spec fn Ledger.has_room_behind(self, records: [u8], pieces: [Block], leading: Int) -> Bool {
-  0 < leading <= pieces.size
-    and @are_neighbors(records, pieces[..leading])
-    and @can_reach(records, pieces[leading - 1], pieces[0].offset + total_frames(pieces))
-}
-
 // If the pieces are laid end to end from this offset, one at a time, none is written over too soon.
 pub spec fn can_gather(pieces: [Block], offset: Int) -> Bool {
   every i in 0..pieces.size { pieces[i].avoids(offset, offset + total_frames(pieces[..i])) }
+}
+
+// Nor is any other block in their way.
+pub spec fn Ledger.can_lay(self, records: [u8], pieces: [Block], offset: Int) -> Bool {
+  can_gather(pieces, offset)
+    and @is_free_but_for(records, pieces, offset, offset + total_frames(pieces))
 }
 
 pub proof fn pieces_fit(ledger: Ledger, records: [u8], pieces: [Block]) {
@@ -71,103 +65,81 @@ pub proof fn pieces_fit(ledger: Ledger, records: [u8], pieces: [Block]) {
   share_a_stretch(pieces, piece => piece.offset, piece => piece.frames, 0, capacity(records))
 }
 
-// The first few pieces come one after another in the tree, and then this record does.
-spec fn Ledger.is_run(self, records: [u8], pieces: [Block], count: Int, next: Int) -> Bool {
-  0 < count <= pieces.size
-    and @shape.rank(next) == @shape.rank(pieces[0].slot) + count
-    and view(records).entry(next).offset >= pieces[0].offset + total_frames(pieces[..count])
-    and every i in 0..count {
-      @shape.rank(pieces[i].slot) == @shape.rank(pieces[0].slot) + i
-        and pieces[i].offset >= pieces[0].offset + total_frames(pieces[..i])
-    }
+spec fn starting_in(pieces: [Block], from: Int, to: Int) -> [Block] {
+  pieces.filter(piece => from <= piece.offset < to)
 }
 
-proof fn run_is_alone(
-  ledger: Ledger,
-  records: [u8],
-  pieces: [Block],
-  count: Int,
-  next: Int,
-  block: Block,
-) {
-  require ledger.is_valid(records),
-    ledger.holds_all(records, pieces),
-    ledger.is_run(records, pieces, count, next)
-  require ledger.holds(records, block)
+// Each piece that starts from the first one up to `end` has a rank of its own. So if they all come
+// before a record, there are no more of them than ranks, and if there are as many, they have all.
+proof fn take_up_ranks(ledger: Ledger, records: [u8], pieces: [Block], end: Int, next: Int) {
+  require ledger.is_valid(records), ledger.holds_all(records, pieces), are_distinct(pieces)
+  require pieces.size > 0, pieces[0].offset < end, ledger.shape.has(next)
+  require next == tree.end or end <= view(records).entry(next).offset
 
-  spec at = ledger.shape.rank(block.slot) - ledger.shape.rank(pieces[0].slot)
-  claim if 0 <= at < count {
-    block == pieces[at]
-  } else {
-    block.avoids(pieces[0].offset, view(records).entry(next).offset)
+  spec inside = starting_in(pieces, pieces[0].offset, end)
+  spec low = ledger.shape.rank(pieces[0].slot)
+  spec high = ledger.shape.rank(next)
+  claim inside.size <= high - low
+  claim if inside.size == high - low {
+    every rank in low..high {
+      any piece in pieces { ledger.shape.rank(piece.slot) == rank }
+    }
   }
 
   all = view(records)
-  in_order(all, ledger.shape, block.slot, pieces[0].slot)
-  in_order(all, ledger.shape, block.slot, next)
+  in_order(all, ledger.shape, pieces[0].slot, next)
+  prove every piece in inside { low <= ledger.shape.rank(piece.slot) < high } by {
+    in_order(all, ledger.shape, pieces[0].slot, piece.slot)
+    in_order(all, ledger.shape, piece.slot, next)
+  }
+
+  prove pieces.all_distinct(piece => ledger.shape.rank(piece.slot))
+  pigeonhole_in_range(inside, piece => ledger.shape.rank(piece.slot), low, high)
 }
 
-proof fn run_is_room(ledger: Ledger, records: [u8], pieces: [Block], count: Int, next: Int) {
+// Passing a record for each of those pieces gets to `end` just if no other block is in the way.
+proof fn counting_finds_others(
+  ledger: Ledger,
+  records: [u8],
+  pieces: [Block],
+  end: Int,
+  next: Int,
+) {
   require ledger.is_valid(records), ledger.holds_all(records, pieces), are_distinct(pieces)
-  require ledger.is_run(records, pieces, count, next)
+  require pieces.size > 0, pieces[0].offset < end
 
   spec from = pieces[0].offset
-  spec to = view(records).entry(next).offset
-  claim ledger.is_free_but_for(records, pieces, from, to)
-  claim if from + total_frames(pieces) <= to { can_gather(pieces, from) }
+  spec inside = starting_in(pieces, from, end)
+  spec low = ledger.shape.rank(pieces[0].slot)
 
-  in_bounds(view(records), ledger.shape, next)
-  prove every block: Block {
-    if ledger.holds(records, block) { pieces.has(block) or block.avoids(from, to) }
-  } by {
-    run_is_alone(ledger, records, pieces, count, next, block)
-  }
+  require ledger.shape.rank(next) == low + inside.size
 
-  prove every i in count..pieces.size { pieces[i].avoids(from, to) } by {
-    run_is_alone(ledger, records, pieces, count, next, pieces[i])
-  }
-}
-
-// A run that goes on as long as it can takes in the leading pieces, and the free frames after them.
-proof fn run_reaches(
-  ledger: Ledger,
-  records: [u8],
-  pieces: [Block],
-  count: Int,
-  next: Int,
-  leading: Int,
-) {
-  require ledger.is_valid(records), ledger.holds_all(records, pieces)
-  require ledger.is_run(records, pieces, count, next)
-  require count == pieces.size or pieces[count].slot != next
-
-  spec to = pieces[0].offset + total_frames(pieces)
-  claim if ledger.has_room_behind(records, pieces, leading) {
-    to <= view(records).entry(next).offset
-  }
-
-  if ledger.has_room_behind(records, pieces, leading) {
-    all = view(records)
-    last = pieces[leading - 1]
-    if count < leading {
-      neighbors_are_next(ledger, records, pieces[count - 1], pieces[count], next)
-    }
-
-    stops_at_next(ledger, records, last, to)
-    in_order(all, ledger.shape, ledger.shape.slot(ledger.shape.rank(last.slot) + 1), next)
-  }
-}
-
-proof fn neighbors_are_next(ledger: Ledger, records: [u8], a: Block, b: Block, next: Int) {
-  require ledger.is_valid(records), ledger.holds(records, a), ledger.holds(records, b)
-  require ledger.shape.rank(next) == ledger.shape.rank(a.slot) + 1
-  claim if ledger.is_free(records, a.end(), b.offset) { b.slot == next }
+  claim (end <= view(records).entry(next).offset)
+    == ledger.is_free_but_for(records, pieces, from, end)
 
   all = view(records)
-  in_order(all, ledger.shape, a.slot, b.slot)
-  in_order(all, ledger.shape, a.slot, next)
-  in_order(all, ledger.shape, b.slot, next)
-  if next != tree.end and ledger.is_free(records, a.end(), b.offset) {
-    prove ledger.read_block(records, Slot(next)).avoids(a.end(), b.offset)
+  in_bounds(all, ledger.shape, next)
+  if end <= all.entry(next).offset {
+    take_up_ranks(ledger, records, pieces, end, next)
+    prove every block: Block {
+      if ledger.holds(records, block) { pieces.has(block) or block.avoids(from, end) }
+    } by {
+      in_order(all, ledger.shape, block.slot, pieces[0].slot)
+      in_order(all, ledger.shape, block.slot, next)
+    }
+  } else if ledger.is_free_but_for(records, pieces, from, end) {
+    // Then every record up to `next` would be a piece's, which is one more than were counted.
+    ranks = inside.map(piece => ledger.shape.rank(piece.slot))
+    passed = range_list(low, ledger.shape.rank(next) + 1)
+    prove every rank in low..ledger.shape.rank(next) + 1 { ranks.has(rank) } by {
+      slot = ledger.shape.slot(rank)
+      tiled(all, ledger.shape, rank)
+      in_order(all, ledger.shape, pieces[0].slot, slot)
+      in_order(all, ledger.shape, slot, next)
+      prove pieces.has(ledger.read_block(records, Slot(slot)))
+      prove inside.has(ledger.read_block(records, Slot(slot)))
+    }
+
+    pigeonhole(passed, rank => rank, ranks)
   }
 }

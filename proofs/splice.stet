@@ -57,17 +57,79 @@ proof fn lie_in_place(pieces: [Block]) {
   }
 }
 
-proof fn have_nothing_between(heap: AudioHeap, pieces: [Block]) {
-  require heap.can_close_up(pieces)
-  claim every i in 1..pieces.size {
-    heap.ledger.is_free(heap.records(), pieces[i - 1].end(), pieces[i].offset)
+// The ledger's test of all the pieces at once agrees with the rule for each.
+proof fn fit_if_laid(heap: AudioHeap, pieces: [Block]) {
+  require heap.are_pieces(pieces)
+
+  spec from = pieces[0].offset
+  claim heap.fits_in_place(pieces) == heap.ledger.can_lay(heap.records(), pieces, from)
+
+  if heap.fits_in_place(pieces) {
+    prove every count in 1..=pieces.size {
+      heap.is_free_but_for(pieces[..count], from, end_of_first(pieces, count))
+    } by {
+      first_few_fit(heap, pieces, count)
+    }
+
+    prove ledger.can_gather(pieces, from)
+    prove heap.is_free_but_for(pieces, from, end_of_first(pieces, pieces.size))
+  } else if heap.ledger.can_lay(heap.records(), pieces, from) {
+    prove every i in 0..pieces.size {
+      heap.is_free_but_for(pieces[..i + 1], end_of_first(pieces, i), end_of_first(pieces, i + 1))
+    } by {
+      prove every j in i + 1..=pieces.size {
+        end_of_first(pieces, i + 1) <= end_of_first(pieces, j)
+      }
+    }
   }
 }
 
-proof fn has_room_in_ledger(heap: AudioHeap, pieces: [Block], leading: Int) {
-  claim if heap.has_room_behind(pieces, leading) {
-    heap.ledger.has_room_behind(heap.records(), pieces, leading)
+proof fn first_few_fit(heap: AudioHeap, pieces: [Block], count: Int) {
+  require heap.fits_in_place(pieces), 0 < count <= pieces.size
+  decreases count
+  claim heap.is_free_but_for(pieces[..count], pieces[0].offset, end_of_first(pieces, count))
+
+  prove heap.is_free_but_for(
+    pieces[..count],
+    end_of_first(pieces, count - 1),
+    end_of_first(pieces, count),
+  )
+
+  if count > 1 { first_few_fit(heap, pieces, count - 1) }
+}
+
+// Pieces that are in order, with only free frames between them, each slide down or stay.
+proof fn first_few_close_up(heap: AudioHeap, pieces: [Block], count: Int) {
+  require heap.are_pieces(pieces), 0 < count <= pieces.size, heap.can_close_up(pieces[..count])
+  decreases count
+  claim end_of_first(pieces, count) <= pieces[count - 1].end()
+  claim heap.is_free_but_for(pieces[..count], pieces[0].offset, pieces[count - 1].end())
+
+  is_alone(heap, pieces[count - 1])
+  if count > 1 {
+    first_few_close_up(heap, pieces, count - 1)
+    prove heap.is_free(pieces[count - 2].end(), pieces[count - 1].offset)
   }
+}
+
+proof fn fit_with_room_behind(heap: AudioHeap, pieces: [Block], leading: Int) {
+  require heap.are_pieces(pieces), heap.has_room_behind(pieces, leading)
+  claim heap.fits_in_place(pieces)
+
+  prove every i in 0..pieces.size {
+    heap.is_free_but_for(pieces[..i + 1], end_of_first(pieces, i), end_of_first(pieces, i + 1))
+  } by {
+    first_few_close_up(heap, pieces, min(i + 1, leading))
+    prove end_of_first(pieces, i + 1) <= pieces[0].offset + ledger.total_frames(pieces)
+  }
+}
+
+proof fn close_up_in_place(heap: AudioHeap, pieces: [Block]) {
+  require heap.are_pieces(pieces), heap.can_close_up(pieces)
+  claim heap.fits_in_place(pieces)
+
+  first_few_close_up(heap, pieces, pieces.size)
+  fit_with_room_behind(heap, pieces, pieces.size)
 }
 
 // A longer block can only lie in a hole, or in the room around the old one.

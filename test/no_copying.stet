@@ -14,7 +14,12 @@ fn edit_take(edit heap: AudioHeap) {
   (second, third) = heap.split(rest, quarter)
   whole = heap.consolidate([first, second, third])
 
-  (before, after) = heap.hollow(whole, quarter, 2 * quarter)
+  // Only the retake's one frame is copied, since the pieces on both sides are in their places.
+  (kept, retake) = heap.split(whole, frames - 1)
+  (head, tail) = heap.hollow(kept, quarter, quarter + 1)
+  patched = heap.consolidate([head, retake, tail])
+
+  (before, after) = heap.hollow(patched, quarter, 2 * quarter)
   opening = heap.consolidate([heap.trim_end(before, quarter / 2)])
   closing = heap.trim_start(after, quarter)
   _ = heap.cut(opening, 0, opening.frames)
