@@ -20,3 +20,6 @@ test "offsets can pass 32 bits" (extra: u32) {
 pub fn counters(ledger: Ledger) -> [Int; 4] {
   [ledger.free_frames, ledger.block_count, ledger.vacant, ledger.last_serial]
 }
+
+// Leaves the ledger as if it had made and released this many blocks, which no test has time for.
+pub fn age(edit ledger: Ledger, blocks_made: Size) { ledger.last_serial = blocks_made }

@@ -651,3 +651,24 @@ test "a pinned take is refused as pinned, and not sent to make room that it coul
   expect span(longer) == (55, 15) and heap.is_pinned(longer)
   expect heap.lengthen(c, 11) fails :stale_block
 }
+
+// Makes nine blocks, and returns the last.
+fn AudioHeap.edit_a_take(edit self) -> Block {
+  whole = @allocate(20)
+  (before, after) = @hollow(whole, 5, 15)
+  retake = @allocate(10)
+  joined = @consolidate([before, retake, after])
+  longer = @lengthen(@trim_start(joined, 5), 5)
+  [move] = @make_room(10) else panic("just the take should have moved")
+  last = @trim_end(move.replacement, 1)
+  expect not [whole, before, after, retake, joined, longer].any(block => @is_live(block))
+  last
+}
+
+test "a heap that has made very many blocks works as a new one does" {
+  var heap = numbered_heap(30, 3), fresh = numbered_heap(30, 3)
+  ledger.age(edit heap.ledger, each((1 << 32) - 4, 1 << 32, 1 << 55, (1 << 56) - 9))
+  (block, expected) = (heap.edit_a_take(), fresh.edit_a_take())
+  expect span(block) == (0, 19) and heap.audio(block) == fresh.audio(expected)
+  expect heap.layout() == fresh.layout() and heap.free_frames() == fresh.free_frames()
+}
