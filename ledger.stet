@@ -48,7 +48,7 @@ pub fn Ledger.new(edit records: [u8], frames: Size, heap_id: Int) -> Ledger {
   proved require record.is_blank(records), 0 <= max_blocks(records) < 1 << 32
   claim never panics
   claim result.is_valid(records) and capacity(records) == frames
-  claim result.free_frames == frames and result.block_count == 0
+  claim result.free_frames == frames and result.block_count == 0 and result.blocks_made() == 0
   claim every block: Block { not result.holds(records, block) }
 
   prove every slot in 0..view(records).entries.size {
@@ -109,7 +109,7 @@ pub fn Ledger.set_pinned(self, edit records: [u8], block: Block, is_pinned: Bool
   proved require @is_valid(records), @holds(records, block)
   spec was = view(old records)
   claim never panics
-  claim @follows(records, self, old records) and widest(records) == widest(old records)
+  claim @follows(records, self, old records, 0) and widest(records) == widest(old records)
   claim every other: Block { @holds(records, other) == @holds(old records, other) }
   claim every other: Block {
     @pins(records, other) == if other == block { is_pinned } else { @pins(old records, other) }
@@ -322,6 +322,7 @@ pub fn Ledger.allocate(edit self, edit records: [u8], frames: Size) -> Block {
     0 < frames <= widest(records),
     @block_count < max_blocks(records)
   claim never panics except [out_of_serials]
+  claim before out_of_serials() { not (old self).can_make(1) }
   claim terminates
   claim @has_added(records, old self, old records, result) and result.frames == frames
   claim (old self).is_free(old records, result.offset, result.end())
@@ -355,8 +356,9 @@ pub fn Ledger.join(
   proved require offset == pieces[0].offset or not @pins_any(records, pieces)
   spec is_pinned = (old self).pins_any(old records, pieces)
   claim never panics except [out_of_serials]
+  claim before out_of_serials() { not (old self).can_make(1) }
   claim terminates
-  claim @follows(records, old self, old records)
+  claim @follows(records, old self, old records, 1)
   claim result.offset == offset and result.frames == frames and not (old self).is_past(result)
   claim every other: Block {
     @holds(records, other)
@@ -371,7 +373,7 @@ pub fn Ledger.join(
   if @is_any_pinned(records, pieces) { @set_pinned(edit records, pieces[0], true) }
 
   for i in 1..pieces.size {
-    invariant @follows(records, old self, old records)
+    invariant @follows(records, old self, old records, 0)
     invariant every other: Block {
       @holds(records, other)
         == ((old self).holds(old records, other) and every j in 1..i { pieces[j] != other })
@@ -419,6 +421,7 @@ fn Ledger.insert_before(
     @block_count < max_blocks(records)
   proved require start(was.entry(next)) <= offset, offset + frames <= was.entry(next).offset
   claim never panics except [out_of_serials]
+  claim before out_of_serials() { not (old self).can_make(1) }
   claim terminates
   claim @has_added(records, old self, old records, result)
   claim result.offset == offset and result.frames == frames
@@ -452,7 +455,7 @@ pub fn Ledger.release(edit self, edit records: [u8], block: Block) {
   spec was = view(old records)
   claim never panics
   claim terminates
-  claim @follows(records, old self, old records)
+  claim @follows(records, old self, old records, 0)
   claim every other: Block {
     @holds(records, other) == (other != block and (old self).holds(old records, other))
   }
@@ -497,8 +500,9 @@ pub fn Ledger.resize(edit self, edit records: [u8], block: Block, from: Size, to
   proved require block.offset <= from or @is_free(records, from, block.offset)
   spec was = view(old records)
   claim never panics except [out_of_serials]
+  claim before out_of_serials() { not (old self).can_make(1) }
   claim terminates
-  claim @follows(records, old self, old records)
+  claim @follows(records, old self, old records, 1)
   claim result.offset == from and result.end() == to and not (old self).is_past(result)
   claim every other: Block {
     @holds(records, other)
@@ -557,8 +561,9 @@ pub fn Ledger.divide(
   proved require block.offset < from <= to < block.end(), @block_count < max_blocks(records)
   spec was = view(old records)
   claim never panics except [out_of_serials]
+  claim before out_of_serials() { not (old self).can_make(2) }
   claim terminates
-  claim @follows(records, old self, old records)
+  claim @follows(records, old self, old records, 2)
   claim result.0.offset == block.offset
     and result.0.end() == from
     and not (old self).is_past(result.0)
@@ -623,7 +628,9 @@ fn Ledger.write_block(
   spec was = view(old records)
   proved require record.is_readable(records), was.has(slot), frames > 0
   claim never panics except [out_of_serials]
-  claim self == Ledger { ..old self, last_serial: @last_serial } and @last_serial > old @last_serial
+  claim before out_of_serials() { not (old self).can_make(1) }
+  claim self == Ledger { ..old self, last_serial: @last_serial }
+    and @last_serial == old @last_serial + 1
   claim result == Block { offset, frames, slot, serial: @last_serial, heap_id: @heap_id }
   claim record.is_readable(records) and view(records).links == was.links
   claim view(records).entries

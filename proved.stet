@@ -34,6 +34,7 @@ pub fn record(edit heap: AudioHeap, block: Block, audio: [u8]) fails Refusal {
   claim never panics
   claim succeeds == (old heap).is_live(block)
   claim if succeeds { heap.samples(block) == audio } else { identical(heap, old heap) }
+  claim heap.blocks_made() == (old heap).blocks_made()
   claim every other: Block { heap.is_live(other) == (old heap).is_live(other) }
   claim every other: Block { heap.has_pin(other) == (old heap).has_pin(other) }
   claim every other: Block {

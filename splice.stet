@@ -92,6 +92,7 @@ pub fn AudioHeap.new(capacity: Int, frame_size: Int, max_blocks: Int) -> AudioHe
       and result.max_blocks == max_blocks
       and result.free_frames() == capacity
       and result.block_count() == 0
+      and result.blocks_made() == 0
       and every block: Block { not result.is_live(block) }
   }
 
@@ -198,6 +199,7 @@ pub fn AudioHeap.is_pinned(self, block: Block) -> Bool fails Refusal {
 pub fn AudioHeap.allocate(edit self, frames: Int) -> Block fails Refusal {
   claim never allocates
   claim never panics except [ledger.out_of_serials]
+  claim before ledger.out_of_serials() { not (old self).can_make(1) }
   claim terminates
   claim @has_same_audio(old self)
   claim succeeds
@@ -235,6 +237,7 @@ pub fn AudioHeap.lengthen(edit self, block: Block, frames: Int) -> Block fails R
   spec can_stay = (old self).is_free(block.end(), block.end() + frames)
   claim never allocates
   claim never panics except [ledger.out_of_serials]
+  claim before ledger.out_of_serials() { not (old self).can_make(1) }
   claim terminates
   claim if fails { identical(self, old self) }
   claim if not (old self).is_live(block) {
@@ -334,6 +337,10 @@ pub fn AudioHeap.release(edit self, block: Block) fails Refusal {
 pub fn AudioHeap.cut(edit self, block: Block, from: Int, to: Int) -> Pieces fails Refusal {
   claim never allocates
   claim never panics except [ledger.out_of_serials]
+  claim before ledger.out_of_serials() {
+    not (old self).can_make(Int(from > 0) + Int(to < block.frames))
+  }
+
   claim terminates
   claim @has_same_audio(old self)
   claim succeeds == (old self).can_cut(block, from, to)
@@ -377,6 +384,7 @@ pub fn AudioHeap.cut(edit self, block: Block, from: Int, to: Int) -> Pieces fail
 pub fn AudioHeap.split(edit self, block: Block, at: Int) -> (Block, Block) fails Refusal {
   claim never allocates
   claim never panics except [ledger.out_of_serials]
+  claim before ledger.out_of_serials() { not (old self).can_make(2) }
   claim terminates
   claim @has_same_audio(old self)
   claim succeeds == (0 < at < block.frames and (old self).can_cut(block, at, at))
@@ -400,6 +408,7 @@ pub fn AudioHeap.hollow(edit self, block: Block, from: Int, to: Int) -> (Block, 
     fails Refusal {
   claim never allocates
   claim never panics except [ledger.out_of_serials]
+  claim before ledger.out_of_serials() { not (old self).can_make(2) }
   claim terminates
   claim @has_same_audio(old self)
   claim succeeds == (0 < from and to < block.frames and (old self).can_cut(block, from, to))
@@ -427,6 +436,7 @@ pub fn AudioHeap.hollow(edit self, block: Block, from: Int, to: Int) -> (Block, 
 pub fn AudioHeap.trim_start(edit self, block: Block, frames: Int) -> Block fails Refusal {
   claim never allocates
   claim never panics except [ledger.out_of_serials]
+  claim before ledger.out_of_serials() { not (old self).can_make(1) }
   claim terminates
   claim @has_same_audio(old self)
   claim succeeds == ((old self).is_live(block) and 0 <= frames < block.frames)
@@ -449,6 +459,7 @@ pub fn AudioHeap.trim_start(edit self, block: Block, frames: Int) -> Block fails
 pub fn AudioHeap.trim_end(edit self, block: Block, frames: Int) -> Block fails Refusal {
   claim never allocates
   claim never panics except [ledger.out_of_serials]
+  claim before ledger.out_of_serials() { not (old self).can_make(1) }
   claim terminates
   claim @has_same_audio(old self)
   claim succeeds == ((old self).is_live(block) and 0 <= frames < block.frames)
@@ -480,6 +491,7 @@ pub fn AudioHeap.consolidate(edit self, pieces: [Block]) -> Block fails Refusal 
     (old self).are_pieces(pieces) and (old self).keeps_pins_at(pieces, pieces[0].offset)
   claim never allocates
   claim never panics except [ledger.out_of_serials]
+  claim before ledger.out_of_serials() { not (old self).can_make(1) }
   claim terminates
   claim if fails { identical(self, old self) }
   claim if fails refusal { (old self).is_true_of_join(refusal, pieces) }
@@ -592,6 +604,7 @@ pub fn AudioHeap.consolidate(edit self, pieces: [Block]) -> Block fails Refusal 
 // and the lowest on a tie.
 pub fn AudioHeap.make_room(edit self, frames: Int) -> List<Move> fails Refusal {
   claim never panics except [ledger.out_of_serials]
+  claim before ledger.out_of_serials() { not (old self).can_make(AudioHeap.slide.calls.size + 1) }
   claim terminates
   claim if fails { identical(self, old self) }
   claim if fails refusal { (old self).is_true_of_room(refusal, frames) }
@@ -624,6 +637,7 @@ pub fn AudioHeap.make_room(edit self, frames: Int) -> List<Move> fails Refusal {
   while @block_from(to) is some(original) and original.offset < stretch.to {
     // The blocks that it has passed lie end to end below `to`, and nothing has been lost.
     invariant @is_clearing(old self, stretch, moves, to, reached)
+    invariant AudioHeap.slide.calls.size == moves.size
     decreases stretch.to - reached
 
     // The block is inside the stretch, so it isn't pinned, and only free frames lie below it.
@@ -688,6 +702,7 @@ fn AudioHeap.stretch_to_clear(self, frames: Int) -> Stretch? fails Refusal {
 fn AudioHeap.slide(edit self, block: Block, to: Size) -> Block {
   proved require @is_live(block), to < block.offset, @is_free(to, block.offset)
   claim never panics except [ledger.out_of_serials]
+  claim before ledger.out_of_serials() { not (old self).can_make(1) }
   claim terminates
   claim @has_slid(old self, block, result) and result.offset == to
 
@@ -789,12 +804,14 @@ spec fn AudioHeap.has_replaced(self, earlier: AudioHeap, gone: [Block], made: [B
     and (every block in gone { @refuses_for_good(block) })
     and (every block in made { not earlier.ledger.is_past(block) })
     and @block_count() == earlier.block_count() - gone.size + made.size
+    and @blocks_made() == earlier.blocks_made() + made.size
 }
 
 // Every block is live just if it was, and no other's pin has changed.
 spec fn AudioHeap.has_set_pin(self, earlier: AudioHeap, block: Block, is_pinned: Bool) -> Bool {
   @block_count() == earlier.block_count()
     and @free_frames() == earlier.free_frames()
+    and @blocks_made() == earlier.blocks_made()
     and every other: Block {
       @is_live(other) == earlier.is_live(other)
         and @has_pin(other) == if other == block { is_pinned } else { earlier.has_pin(other) }
@@ -842,6 +859,12 @@ pub spec fn AudioHeap.refuses_for_good(self, block: Block) -> Bool {
 }
 
 pub spec fn AudioHeap.id(self) -> Int { @ledger.id() }
+
+// How many new blocks its calls have returned, including those that have been used up since.
+pub spec fn AudioHeap.blocks_made(self) -> Int { @ledger.blocks_made() }
+
+// It can make this many more blocks without having made more than 2^56.
+spec fn AudioHeap.can_make(self, blocks: Int) -> Bool { @blocks_made() + blocks <= 1 << 56 }
 
 // The block is live and pinned.
 pub spec fn AudioHeap.has_pin(self, block: Block) -> Bool { @ledger.pins(@records(), block) }
@@ -936,6 +959,7 @@ spec fn AudioHeap.lays_out(self, moves: [Move], from: Int, to: Int) -> Bool {
 spec fn AudioHeap.has_lost_nothing(self, earlier: AudioHeap, moves: [Move]) -> Bool {
   @block_count() == earlier.block_count()
     and @free_frames() == earlier.free_frames()
+    and @blocks_made() == earlier.blocks_made() + moves.size
     and (every move in moves {
       earlier.is_live(move.original)
         and @refuses_for_good(move.original)

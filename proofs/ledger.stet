@@ -55,11 +55,16 @@ pub spec fn Ledger.is_past(self, block: Block) -> Bool {
 
 pub spec fn Ledger.id(self) -> Int { @heap_id }
 
-// It's the same heap's ledger, at the same time or later.
-pub spec fn Ledger.follows(self, records: [u8], earlier: Ledger, before: [u8]) -> Bool {
+pub spec fn Ledger.blocks_made(self) -> Int { @last_serial }
+
+// There are serials left for this many more blocks.
+pub spec fn Ledger.can_make(self, blocks: Int) -> Bool { @blocks_made() + blocks <= 1 << 56 }
+
+// It's the same heap's ledger, once it has made this many more blocks.
+pub spec fn Ledger.follows(self, records: [u8], earlier: Ledger, before: [u8], made: Int) -> Bool {
   @is_valid(records)
     and @heap_id == earlier.heap_id
-    and @last_serial >= earlier.last_serial
+    and @last_serial == earlier.last_serial + made
     and capacity(records) == capacity(before)
 }
 
@@ -71,7 +76,7 @@ pub spec fn Ledger.has_added(
   before: [u8],
   block: Block,
 ) -> Bool {
-  @follows(records, earlier, before)
+  @follows(records, earlier, before, 1)
     and @holds(records, block)
     and not earlier.is_past(block)
     and not @pins(records, block)

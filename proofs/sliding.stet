@@ -1,9 +1,9 @@
 // Why sliding a stretch's blocks down, one at a time, makes room and loses nothing.
 part of splice
 
-// It's the same heap, at the same time or later.
-spec fn AudioHeap.follows(self, earlier: AudioHeap) -> Bool {
-  @ledger.follows(@records(), earlier.ledger, earlier.records())
+// It's the same heap, once it has moved this many blocks.
+spec fn AudioHeap.follows(self, earlier: AudioHeap, moved: Int) -> Bool {
+  @ledger.follows(@records(), earlier.ledger, earlier.records(), moved)
     and @capacity == earlier.capacity
     and @frame_size == earlier.frame_size
     and @max_blocks == earlier.max_blocks
@@ -13,7 +13,7 @@ spec fn AudioHeap.follows(self, earlier: AudioHeap) -> Bool {
 
 // One block has been moved, with its audio and its pin, and all others are as they were.
 spec fn AudioHeap.has_slid(self, earlier: AudioHeap, block: Block, moved: Block) -> Bool {
-  @follows(earlier)
+  @follows(earlier, 1)
     and not earlier.ledger.is_past(moved)
     and moved.frames == block.frames
     and @samples(moved) == earlier.samples(block)
@@ -39,7 +39,7 @@ spec fn AudioHeap.is_clearing(
   reached: Int,
 ) -> Bool {
   opaque
-  @follows(earlier)
+  @follows(earlier, moves.size)
     and @has_lost_nothing(earlier, moves)
     and earlier.lays_out(moves, stretch.from, reached)
     and (every block: Block { @has_pin(block) == earlier.has_pin(block) })
@@ -152,7 +152,7 @@ proof fn clearing_ends(
     if heap.is_live(block) { block.avoids(to, stretch.to) }
   }
 
-  claim heap.follows(start) and heap.largest_hole() >= frames
+  claim heap.follows(start, moves.size) and heap.largest_hole() >= frames
   claim heap.has_lost_nothing(start, moves) and start.lays_out(moves, stretch.from, stretch.to)
   claim stretch.owned == moves.sum(move => move.original.frames)
   claim every block: Block { heap.has_pin(block) == start.has_pin(block) }
