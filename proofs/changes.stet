@@ -242,9 +242,7 @@ proof fn holes_are_around(ledger: Ledger, records: [u8], block: Block, next: Int
   claim ledger.is_room_around(records, block, low, high)
 
   laid_out(view(records), ledger.shape, block.slot)
-  laid_out(view(records), ledger.shape, next)
   hole_is_free(ledger, records, block.slot)
-  hole_is_free(ledger, records, next)
   prove every from: Int {
     if ledger.is_free(records, from, block.offset) { low <= from }
   } by {

@@ -133,11 +133,9 @@ proof fn counting_finds_others(
     passed = range_list(low, ledger.shape.rank(next) + 1)
     prove every rank in low..ledger.shape.rank(next) + 1 { ranks.has(rank) } by {
       slot = ledger.shape.slot(rank)
-      tiled(all, ledger.shape, rank)
       in_order(all, ledger.shape, pieces[0].slot, slot)
       in_order(all, ledger.shape, slot, next)
       prove pieces.has(ledger.read_block(records, Slot(slot)))
-      prove inside.has(ledger.read_block(records, Slot(slot)))
     }
 
     pigeonhole(passed, rank => rank, ranks)

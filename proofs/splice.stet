@@ -67,8 +67,6 @@ proof fn fit_if_laid(heap: AudioHeap, pieces: [Block]) {
   if heap.fits_in_place(pieces) {
     prove every count in 1..=pieces.size {
       heap.is_free_but_for(pieces[..count], from, end_of_first(pieces, count))
-    } by {
-      first_few_fit(heap, pieces, count)
     }
 
     prove ledger.can_gather(pieces, from)
@@ -76,26 +74,8 @@ proof fn fit_if_laid(heap: AudioHeap, pieces: [Block]) {
   } else if heap.ledger.can_lay(heap.records(), pieces, from) {
     prove every i in 0..pieces.size {
       heap.is_free_but_for(pieces[..i + 1], end_of_first(pieces, i), end_of_first(pieces, i + 1))
-    } by {
-      prove every j in i + 1..=pieces.size {
-        end_of_first(pieces, i + 1) <= end_of_first(pieces, j)
-      }
     }
   }
-}
-
-proof fn first_few_fit(heap: AudioHeap, pieces: [Block], count: Int) {
-  require heap.fits_in_place(pieces), 0 < count <= pieces.size
-  decreases count
-  claim heap.is_free_but_for(pieces[..count], pieces[0].offset, end_of_first(pieces, count))
-
-  prove heap.is_free_but_for(
-    pieces[..count],
-    end_of_first(pieces, count - 1),
-    end_of_first(pieces, count),
-  )
-
-  if count > 1 { first_few_fit(heap, pieces, count - 1) }
 }
 
 // Pieces that are in order, with only free frames between them, each slide down or stay.
@@ -106,10 +86,7 @@ proof fn first_few_close_up(heap: AudioHeap, pieces: [Block], count: Int) {
   claim heap.is_free_but_for(pieces[..count], pieces[0].offset, pieces[count - 1].end())
 
   is_alone(heap, pieces[count - 1])
-  if count > 1 {
-    first_few_close_up(heap, pieces, count - 1)
-    prove heap.is_free(pieces[count - 2].end(), pieces[count - 1].offset)
-  }
+  if count > 1 { first_few_close_up(heap, pieces, count - 1) }
 }
 
 proof fn fit_with_room_behind(heap: AudioHeap, pieces: [Block], leading: Int) {
@@ -143,11 +120,9 @@ proof fn has_room_around(heap: AudioHeap, block: Block, low: Size, high: Size, l
       length <= heap.largest_hole() or low + length <= high
     }
   } by {
-    is_alone(heap, block)
     if block.avoids(from, from + length) {
       free_frames_make_a_hole(heap, from, from + length)
     } else {
-      prove from >= block.offset or heap.ledger.is_free(heap.records(), from, block.offset)
       prove heap.ledger.can_reach(heap.records(), block, from + length)
     }
   }
