@@ -1,11 +1,11 @@
 # Notes
 
 ## Open questions
-- **Should a jingle go into a take's trimmed start?** The last ticket's rule replaces what was
-  settled about "bleeps and jingles", but it only ever starts a result where the first piece is, or
-  in a hole. So with a take at `10+80` and a jingle at `90+10` in 100 frames, `[jingle, take]` is
-  refused with `:no_hole`, or `:pinned` if the take is pinned, although `0+90` would move only the
-  jingle. For now that's as the rule says.
+- **Should a jingle go into a take's trimmed start?** The ticket "Refusals that are needless"
+  replaces what was settled about "bleeps and jingles", but its rule only ever starts a result where
+  the first piece is, or in a hole. So with a take at `10+80` and a jingle at `90+10` in 100 frames,
+  `[jingle, take]` is refused with `:no_hole`, or `:pinned` if the take is pinned, although `0+90`
+  would move only the jingle. For now it's refused, as the rule says.
 
 ## Rules that must always hold
 1. The audio that I keep stays at the same offsets, with the same values, through every cut. A cut
