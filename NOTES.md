@@ -1,29 +1,19 @@
 # Notes
 
-## Open questions
-- **Should a jingle go into a take's trimmed start?** The ticket "Refusals that are needless"
-  replaces what was settled about "bleeps and jingles", but its rule only ever starts a result where
-  the first piece is, or in a hole. So with a take at `10+80` and a jingle at `90+10` in 100 frames,
-  `[jingle, take]` is refused with `:no_hole`, or `:pinned` if the take is pinned, although `0+90`
-  would move only the jingle. For now it's refused, as the rule says.
-
 ## Rules that must always hold
-1. The audio that I keep stays at the same offsets, with the same values, through every cut. A cut
-   never copies any.
-2. A cut gives back exactly the frames that I asked for, and I can record into them again.
-3. A call that's refused, such as a cut whose records won't fit, changes nothing, pins included.
-4. No frame belongs to two blocks, and a block that's been cut, lengthened, moved or released can't
+1. A cut never copies audio, so what I keep stays at the same offsets, with the same values. Nor is
+   any copied to lengthen a block where it is, however long it is, or to rejoin pieces that are
+   already adjacent and in order, which works however full the heap is.
+2. No call loses a sample, or disturbs a block that it doesn't use up. Rejoined pieces play in the
+   order that I gave, a lengthened block begins with all of the old one, and making room leaves every
+   block either live where it was or reported with its replacement.
+3. Every frame is accounted for. A cut gives back exactly the frames that I asked for, and I can
+   record into them again. Lengthening takes just the number added, and needs no spare record. Making
+   room leaves the counts of blocks and of free frames the same.
+4. A call that's refused, such as a cut whose records won't fit, changes nothing, pins included.
+5. No frame belongs to two blocks, and a block that's been cut, lengthened, moved or released can't
    reach anyone's audio. Nor can a block reach any audio in another heap.
-5. Rejoined pieces play in the order that I gave, with every sample intact, and no other block is
-   disturbed.
-6. Pieces that are already adjacent and in order are rejoined without copying, however full the heap
-   is.
-7. While a block is pinned, no call of any kind moves its audio.
-8. Making room loses nothing: every block is either live where it was or reported with its
-   replacement, and has every sample intact. The counts of blocks and of free frames stay the same.
-9. A lengthened block begins with every sample that the old one had, and no other block is
-   disturbed. It needs no spare record, and the count of free frames falls by just the number added.
-10. A block that's lengthened where it is has no audio copied, however long it is.
+6. While a block is pinned, no call of any kind moves its audio.
 
 ## Other rules
 - A cut of no frames is allowed. Inside a block it's a split, and needs a spare record. At an edge
@@ -43,4 +33,3 @@
 - A consolidation that lists a stale or repeated piece is refused for that, ahead of `:pinned`.
 - Making room frees no record and holds no hole for its caller, so an allocation after it can still
   be refused with `:records_full`.
-- A lengthened block is pinned just if the old one was.
