@@ -672,3 +672,88 @@ test "a heap that has made very many blocks works as a new one does" {
   expect span(block) == (0, 19) and heap.audio(block) == fresh.audio(expected)
   expect heap.layout() == fresh.layout() and heap.free_frames() == fresh.free_frames()
 }
+
+test "a jingle isn't put into a take's trimmed start, but can follow the take" {
+  var (heap, blocks) = heap_with(100, 8, [(10, 80), (90, 10)])
+  (recording, jingle) = (blocks[0], blocks[1])
+  expect heap.consolidate([jingle, recording]) fails :no_hole
+
+  heap.pin(recording)
+  expect heap.consolidate([jingle, recording]) fails :pinned
+  expect heap.is_pinned(heap.expect_joined([recording, jingle], 10, 90))
+}
+
+test "a jingle goes before a take if there's room for the take behind it" {
+  var (heap, blocks) = heap_with(200, 8, [(10, 80), (90, 10)])
+  _ = heap.expect_joined([blocks[1], blocks[0]], 90, 90)
+}
+
+test "cut blames a stale block ahead of its positions, and the other cuts blame the positions" {
+  var heap = numbered_heap(100, 8)
+  released = heap.allocate(30)
+  heap.release(released)
+  expect heap.cut(released, 0, 31) fails :stale_block
+  expect heap.hollow(released, 1, 31) fails :out_of_range
+  expect heap.split(released, 31) fails :out_of_range
+  expect heap.trim_start(released, 31) fails :out_of_range
+  expect heap.trim_end(released, 31) fails :out_of_range
+}
+
+test "a stale piece is blamed ahead of a repeat" {
+  var heap = numbered_heap(100, 8)
+  released = heap.allocate(30)
+  heap.release(released)
+  expect heap.consolidate([released, released]) fails :stale_block
+}
+
+test "making room can slide a block up against a pinned take, which then can't grow" {
+  var (heap, blocks) = heap_with(100, 8, [(0, 10), (40, 10)])
+  heap.pin(blocks[0])
+  _ = heap.expect_moves(60, [blocks[1]], [10])
+  expect heap.lengthen(blocks[0], 1) fails :pinned
+  expect heap.free_frames() == 80
+}
+
+test "one pinned frame keeps the free frames on its two sides apart" {
+  var (heap, blocks) = heap_with(100, 8, [(50, 1)])
+  heap.pin(blocks[0])
+  _ = heap.expect_moves(50, [], [])
+  expect heap.make_room(51) fails :pinned
+  expect heap.cost_of_room(51) fails :pinned
+
+  heap.unpin(blocks[0])
+  _ = heap.expect_moves(51, blocks, [0])
+}
+
+test "making room frees no record, so an allocation can still be refused" {
+  var (heap, blocks) = heap_with(10, 2, [(2, 2), (6, 2)])
+  _ = heap.expect_moves(4, [blocks[0]], [0])
+  expect heap.allocate(4) fails :records_full
+  expect heap.largest_hole() == 4
+}
+
+test "a block that moves to be lengthened leaves its audio in the frames that it frees" {
+  var (heap, blocks) = heap_with(100, 8, [(0, 10), (10, 5)])
+  _ = heap.expect_longer(blocks[0], 1, 15)
+  successor = heap.allocate(10)
+  expect span(successor) == (0, 10) and heap.audio(successor) == numbers_of(blocks[0])
+}
+
+test "consolidating one piece uses it up, and keeps its place and its pin" {
+  var (heap, blocks) = heap_with(100, 1, [(20, 30)])
+  heap.pin(blocks[0])
+  expect heap.is_pinned(heap.expect_joined(blocks, 20, 30)) and not heap.is_live(blocks[0])
+}
+
+test "a cut of no frames needs a spare record only inside a block" {
+  var (heap, blocks) = heap_with(100, 1, [(20, 30)])
+  heap.pin(blocks[0])
+  at_start = heap.cut(heap.consolidate(blocks), 0, 0)
+  expect at_start.before is none and at_start.after.map(span) == (20, 30)
+
+  at_end = heap.cut(try at_start.after, 30, 30)
+  whole = try at_end.before
+  expect span(whole) == (20, 30) and at_end.after is none
+  expect heap.cut(whole, 5, 5) fails :records_full
+  expect heap.is_live(whole) and heap.is_pinned(whole)
+}
