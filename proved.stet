@@ -1,4 +1,4 @@
-// Rules that are about more than one call, or about `audio`, which can't have claims of its own.
+// Rules that follow from the calls' own claims, or are about `audio`, which can't have any.
 // Nothing runs these. They make only the calls that any user could.
 import ./ledger
 import ./splice { AudioHeap, Block, Refusal }
@@ -73,4 +73,15 @@ pub fn record_over(
   filler = heap.allocate(to - from)
   record(edit heap, filler, audio)
   (before, after)
+}
+
+// Pieces that are in order, with only free frames between them, always close up where the first one
+// is, unless that would move one that's pinned.
+pub fn close_up(edit heap: AudioHeap, pieces: [Block]) -> Block fails Refusal {
+  proved require heap.are_pieces(pieces), heap.can_close_up(pieces)
+  proved require heap.keeps_pins_at(pieces, pieces[0].offset)
+  claim succeeds and result.offset == pieces[0].offset
+
+  proof splice.close_up_in_place(heap, pieces)
+  heap.consolidate(pieces)
 }

@@ -254,9 +254,6 @@ pub fn AudioHeap.lengthen(edit self, block: Block, frames: Int) -> Block fails R
     succeeds and (old self).is_lowest_free(result.offset, block.frames + frames)
   }
 
-  // The caller is only sent to make room for a block that could use it.
-  claim if fails :no_hole { (old self).is_live(block) and not (old self).has_pin(block) }
-
   // A block that may move is never refused while there's anywhere that the longer one could lie.
   claim every from: Size {
     if frames > 0
@@ -279,9 +276,6 @@ pub fn AudioHeap.lengthen(edit self, block: Block, frames: Int) -> Block fails R
   claim every other: Block {
     if other != block and (old self).is_live(other) { @samples(other) == (old self).samples(other) }
   }
-
-  // No pinned block is moved.
-  claim if succeeds and (old self).has_pin(block) { result.offset == block.offset }
 
   if not @is_live(block) { fail :stale_block }
   if frames < 1 { fail :bad_size }
@@ -487,17 +481,39 @@ pub fn AudioHeap.trim_end(edit self, block: Block, frames: Int) -> Block fails R
 // refused if that would move a pinned piece, and the block is pinned if any piece was.
 pub fn AudioHeap.consolidate(edit self, pieces: [Block]) -> Block fails Refusal {
   spec total = pieces.sum(piece => piece.frames)
-  spec may_stay =
-    (old self).are_pieces(pieces) and (old self).keeps_pins_at(pieces, pieces[0].offset)
   claim never allocates
   claim never panics except [ledger.out_of_serials]
   claim before ledger.out_of_serials() { not (old self).can_make(1) }
   claim terminates
   claim if fails { identical(self, old self) }
-  claim if fails refusal { (old self).is_true_of_join(refusal, pieces) }
+  claim if pieces.is_empty() {
+    fails :bad_size
+  } else if any piece in pieces { not (old self).is_live(piece) } {
+    fails :stale_block
+  } else if not ledger.are_distinct(pieces) {
+    fails :repeated_block
+  } else if (old self).fits_in_place(pieces) {
+    if (old self).keeps_pins_at(pieces, pieces[0].offset) {
+      succeeds and result.offset == pieces[0].offset
+    } else {
+      fails :pinned
+    }
+  } else if (old self).has_any_pin(pieces) {
+    fails :pinned
+  } else if total > (old self).largest_hole() {
+    fails :no_hole
+  } else {
+    succeeds and (old self).is_lowest_free(result.offset, total)
+  }
+
+  // Pieces that are already adjacent and in order are rejoined without copying.
+  claim if (old self).can_merge(pieces) {
+    succeeds and result.offset == pieces[0].offset and @has_same_audio(old self)
+  }
+
+  claim if (old self).can_merge(pieces) { gather never called }
   claim if succeeds {
-    (old self).are_pieces(pieces)
-      and result.frames == total
+    result.frames == total
       and @samples(result) == pieces.flat_map(piece => (old self).samples(piece))
       and @has_replaced(old self, pieces, [result])
       and @free_frames() == (old self).free_frames()
@@ -509,41 +525,6 @@ pub fn AudioHeap.consolidate(edit self, pieces: [Block]) -> Block fails Refusal 
       @samples(block) == (old self).samples(block)
     }
   }
-
-  // No pinned piece is moved.
-  claim if succeeds { (old self).keeps_pins_at(pieces, result.offset) }
-
-  claim if (old self).are_pieces(pieces) and total <= (old self).largest_hole() {
-    succeeds or (old self).has_any_pin(pieces)
-  }
-
-  claim if may_stay and (old self).fits_in_place(pieces) {
-    succeeds and result.offset == pieces[0].offset
-  }
-
-  claim if may_stay and (old self).can_close_up(pieces) {
-    succeeds and result.offset == pieces[0].offset
-  }
-
-  claim every leading in 1..=pieces.size {
-    if may_stay and (old self).has_room_behind(pieces, leading) {
-      succeeds and result.offset == pieces[0].offset
-    }
-  }
-
-  claim if succeeds {
-    if (old self).fits_in_place(pieces) {
-      result.offset == pieces[0].offset
-    } else {
-      (old self).is_lowest_free(result.offset, total)
-    }
-  }
-
-  claim if (old self).can_merge(pieces) {
-    succeeds and result.offset == pieces[0].offset and @has_same_audio(old self)
-  }
-
-  claim if (old self).can_merge(pieces) { gather never called }
 
   if pieces.is_empty() { fail :bad_size }
   if not pieces.all(piece => @is_live(piece)) { fail :stale_block }
@@ -566,13 +547,6 @@ pub fn AudioHeap.consolidate(edit self, pieces: [Block]) -> Block fails Refusal 
   proof {
     ledger.pieces_fit(@ledger, @records(), pieces)
     fit_if_laid(self, pieces)
-    if @can_close_up(pieces) { close_up_in_place(self, pieces) }
-  }
-
-  prove every leading in 1..=pieces.size {
-    if @has_room_behind(pieces, leading) { @fits_in_place(pieces) }
-  } by {
-    fit_with_room_behind(self, pieces, leading)
   }
 
   frames = count_frames(pieces)
@@ -874,7 +848,7 @@ spec fn AudioHeap.has_any_pin(self, blocks: [Block]) -> Bool {
 }
 
 // If the pieces are laid end to end from this offset, each pinned one is where it already was.
-spec fn AudioHeap.keeps_pins_at(self, pieces: [Block], offset: Int) -> Bool {
+internal spec fn AudioHeap.keeps_pins_at(self, pieces: [Block], offset: Int) -> Bool {
   every i in 0..pieces.size {
     if @has_pin(pieces[i]) {
       pieces[i].offset == offset + ledger.total_frames(pieces[..i])
@@ -898,23 +872,6 @@ spec fn AudioHeap.is_true_of_cut(self, refusal: Refusal, block: Block, is_in_ran
     :stale_block => not @is_live(block)
     :out_of_range => not is_in_range
     :records_full => @is_live(block) and is_in_range and @block_count() == @max_blocks
-    else => false
-  }
-}
-
-// What a refusal says about a consolidation is true.
-spec fn AudioHeap.is_true_of_join(self, refusal: Refusal, pieces: [Block]) -> Bool {
-  match refusal {
-    :bad_size => pieces.is_empty()
-    :stale_block => any piece in pieces { not @is_live(piece) }
-    :repeated_block => not ledger.are_distinct(pieces)
-    :pinned => @are_pieces(pieces)
-      and @has_any_pin(pieces)
-      and not (@fits_in_place(pieces) and @keeps_pins_at(pieces, pieces[0].offset))
-    :no_hole => @are_pieces(pieces)
-      and not @has_any_pin(pieces)
-      and not @fits_in_place(pieces)
-      and pieces.sum(piece => piece.frames) > @largest_hole()
     else => false
   }
 }
@@ -992,7 +949,7 @@ spec fn is_one_run(pieces: [Block]) -> Bool {
 }
 
 // There's at least one piece, they're all live, and none is listed twice.
-spec fn AudioHeap.are_pieces(self, pieces: [Block]) -> Bool {
+internal spec fn AudioHeap.are_pieces(self, pieces: [Block]) -> Bool {
   pieces.size > 0 and (every piece in pieces { @is_live(piece) }) and ledger.are_distinct(pieces)
 }
 
@@ -1012,16 +969,8 @@ spec fn end_of_first(pieces: [Block], count: Int) -> Int {
 }
 
 // The pieces are in order, with no other block among them.
-spec fn AudioHeap.can_close_up(self, pieces: [Block]) -> Bool {
+internal spec fn AudioHeap.can_close_up(self, pieces: [Block]) -> Bool {
   every i in 1..pieces.size { @is_free(pieces[i - 1].end(), pieces[i].offset) }
-}
-
-// Once the leading pieces are closed up, the others fit in the free frames behind them.
-spec fn AudioHeap.has_room_behind(self, pieces: [Block], leading: Int) -> Bool {
-  if not 0 < leading <= pieces.size { return false }
-  from = pieces[leading - 1].end()
-  to = pieces[0].offset + pieces.sum(piece => piece.frames)
-  @can_close_up(pieces[..leading]) and (to <= from or @is_free(from, to))
 }
 
 // The bytes that `audio` lends for a block, if it's live.

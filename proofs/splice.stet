@@ -89,24 +89,15 @@ proof fn first_few_close_up(heap: AudioHeap, pieces: [Block], count: Int) {
   if count > 1 { first_few_close_up(heap, pieces, count - 1) }
 }
 
-proof fn fit_with_room_behind(heap: AudioHeap, pieces: [Block], leading: Int) {
-  require heap.are_pieces(pieces), heap.has_room_behind(pieces, leading)
+internal proof fn close_up_in_place(heap: AudioHeap, pieces: [Block]) {
+  require heap.are_pieces(pieces), heap.can_close_up(pieces)
   claim heap.fits_in_place(pieces)
 
   prove every i in 0..pieces.size {
     heap.is_free_but_for(pieces[..i + 1], end_of_first(pieces, i), end_of_first(pieces, i + 1))
   } by {
-    first_few_close_up(heap, pieces, min(i + 1, leading))
-    prove end_of_first(pieces, i + 1) <= pieces[0].offset + ledger.total_frames(pieces)
+    first_few_close_up(heap, pieces, i + 1)
   }
-}
-
-proof fn close_up_in_place(heap: AudioHeap, pieces: [Block]) {
-  require heap.are_pieces(pieces), heap.can_close_up(pieces)
-  claim heap.fits_in_place(pieces)
-
-  first_few_close_up(heap, pieces, pieces.size)
-  fit_with_room_behind(heap, pieces, pieces.size)
 }
 
 // A longer block can only lie in a hole, or in the room around the old one.
