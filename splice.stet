@@ -9,6 +9,7 @@ import clock
 import ./ledger { Ledger, Stretch }
 import ./record
 
+part copying, terms
 part proofs/splice, proofs/sliding
 
 pub type Block = ledger.Block
@@ -672,19 +673,6 @@ fn AudioHeap.stretch_to_clear(self, frames: Int) -> Stretch? fails Refusal {
   @ledger.cheapest_stretch(@records(), frames) else fail :pinned
 }
 
-// Moves a block down over free frames.
-fn AudioHeap.slide(edit self, block: Block, to: Size) -> Block {
-  proved require @is_live(block), to < block.offset, @is_free(to, block.offset)
-  claim never panics except [ledger.out_of_serials]
-  claim before ledger.out_of_serials() { not (old self).can_make(1) }
-  claim terminates
-  claim @has_slid(old self, block, result) and result.offset == to
-
-  proof is_alone(self, block)
-  gather(edit @region[..@records_start], @frame_size, [block], to)
-  @ledger.resize(edit @region[@records_start..], block, to, to + block.frames)
-}
-
 fn count_frames(pieces: [Block]) -> Size {
   proved require ledger.total_frames(pieces) <= Size.largest()
   claim never panics
@@ -704,147 +692,15 @@ fn are_adjacent(pieces: [Block]) -> Bool {
   true
 }
 
-// Lays the pieces' audio end to end from this offset. It's the only code that writes any audio.
-fn gather(edit audio: [u8], frame_size: Size, pieces: [Block], offset: Size) {
-  spec end = offset + ledger.total_frames(pieces)
-  proved require frame_size > 0, end * frame_size <= audio.size, ledger.can_gather(pieces, offset)
-  proved require every piece in pieces { piece.end() * frame_size <= audio.size }
-  claim never panics
-  claim bytes_of(audio, frame_size, offset, end)
-    == pieces.flat_map(piece => bytes_of(old audio, frame_size, piece.offset, piece.end()))
-  claim every block: Block {
-    if block.avoids(offset, end) {
-      bytes_of(audio, frame_size, block.offset, block.end())
-        == bytes_of(old audio, frame_size, block.offset, block.end())
-    }
-  }
-
-  claim every i in 0..pieces.size {
-    if pieces[i].offset == offset + ledger.total_frames(pieces[..i]) {
-      bytes_of(audio, frame_size, pieces[i].offset, pieces[i].end())
-        == bytes_of(old audio, frame_size, pieces[i].offset, pieces[i].end())
-    }
-  }
-
-  var to = offset
-  for done, piece in pieces {
-    invariant every i in 0..done {
-      if pieces[i].offset == offset + ledger.total_frames(pieces[..i]) {
-        pieces[i].end() <= to
-          and bytes_of(audio, frame_size, pieces[i].offset, pieces[i].end())
-            == bytes_of(old audio, frame_size, pieces[i].offset, pieces[i].end())
-      }
-    }
-
-    invariant to == offset + ledger.total_frames(pieces[..done]) and offset <= to <= end
-    invariant bytes_of(audio, frame_size, offset, to)
-      == pieces[..done].flat_map(each => bytes_of(old audio, frame_size, each.offset, each.end()))
-    invariant is_same_outside(old audio, audio, offset * frame_size, to * frame_size)
-
-    // The earlier pieces haven't been written over this one.
-    prove bytes_of(audio, frame_size, piece.offset, piece.end())
-      == bytes_of(old audio, frame_size, piece.offset, piece.end())
-    if piece.offset != to {
-      audio.copy_items(piece.offset * frame_size, to * frame_size, piece.frames * frame_size)
-    }
-
-    to += piece.frames
-  }
-}
-
 fn AudioHeap.records(self) -> [u8] { @region[@records_start..] }
 
 // The claims above are written in terms of these definitions.
-
-// Every byte of every frame is the same, whether or not it's in a block.
-spec fn AudioHeap.has_same_audio(self, other: AudioHeap) -> Bool {
-  @frame_size == other.frame_size
-    and @records_start == other.records_start
-    and @region[..@records_start] == other.region[..other.records_start]
-}
-
-// The old blocks are used up, the new ones have never been seen before, and all the others are live
-// and pinned just if they were. The new ones are pinned if any of the old ones was.
-spec fn AudioHeap.has_replaced(self, earlier: AudioHeap, gone: [Block], made: [Block]) -> Bool {
-  (every block: Block {
-    @is_live(block) == (made.has(block) or (earlier.is_live(block) and not gone.has(block)))
-  })
-    and (every block: Block {
-      if @is_live(block) {
-        @has_pin(block)
-          == if made.has(block) { earlier.has_any_pin(gone) } else { earlier.has_pin(block) }
-      }
-    })
-    and (every block in gone { @refuses_for_good(block) })
-    and (every block in made { not earlier.ledger.is_past(block) })
-    and @block_count() == earlier.block_count() - gone.size + made.size
-    and @blocks_made() == earlier.blocks_made() + made.size
-}
-
-// Every block is live just if it was, and no other's pin has changed.
-spec fn AudioHeap.has_set_pin(self, earlier: AudioHeap, block: Block, is_pinned: Bool) -> Bool {
-  @block_count() == earlier.block_count()
-    and @free_frames() == earlier.free_frames()
-    and @blocks_made() == earlier.blocks_made()
-    and every other: Block {
-      @is_live(other) == earlier.is_live(other)
-        and @has_pin(other) == if other == block { is_pinned } else { earlier.has_pin(other) }
-    }
-}
-
-// No live block has any of these frames, and they're counted as free.
-spec fn AudioHeap.has_freed(self, earlier: AudioHeap, from: Int, to: Int) -> Bool {
-  @is_free(from, to) and @free_frames() == earlier.free_frames() + to - from
-}
-
-// The frames between these offsets are in the heap, and no live block has any of them.
-pub spec fn AudioHeap.is_free(self, from: Int, to: Int) -> Bool {
-  0 <= from <= to <= @capacity and every block: Block {
-    if @is_live(block) { block.end() <= from or to <= block.offset }
-  }
-}
-
-// This many frames are free from this offset on, and from no lower one.
-spec fn AudioHeap.is_lowest_free(self, offset: Int, frames: Int) -> Bool {
-  @is_free(offset, offset + frames) and every from: Size {
-    if @is_free(from, from + frames) { offset <= from }
-  }
-}
-
-// The frames between these offsets are in the heap, and each is free or in one of these blocks.
-spec fn AudioHeap.is_free_but_for(self, blocks: [Block], from: Int, to: Int) -> Bool {
-  0 <= from <= to <= @capacity and every block: Block {
-    if @is_live(block) {
-      blocks.has(block) or block.end() <= from or to <= block.offset
-    }
-  }
-}
 
 // The free frames straight before the block start at this offset.
 spec fn AudioHeap.starts_gap_before(self, offset: Int, block: Block) -> Bool {
   @is_free(offset, block.offset) and every from: Size {
     if @is_free(from, block.offset) { offset <= from }
   }
-}
-
-// The block isn't live, and the heap will never give it out.
-pub spec fn AudioHeap.refuses_for_good(self, block: Block) -> Bool {
-  not @is_live(block) and @ledger.is_past(block)
-}
-
-pub spec fn AudioHeap.id(self) -> Int { @ledger.id() }
-
-// How many new blocks its calls have returned, including those that have been used up since.
-pub spec fn AudioHeap.blocks_made(self) -> Int { @ledger.blocks_made() }
-
-// It can make this many more blocks without having made more than 2^56.
-spec fn AudioHeap.can_make(self, blocks: Int) -> Bool { @blocks_made() + blocks <= 1 << 56 }
-
-// The block is live and pinned.
-pub spec fn AudioHeap.has_pin(self, block: Block) -> Bool { @ledger.pins(@records(), block) }
-
-spec fn AudioHeap.has_any_pin(self, blocks: [Block]) -> Bool {
-  any block in blocks { @has_pin(block) }
 }
 
 // If the pieces are laid end to end from this offset, each pinned one is where it already was.
@@ -971,19 +827,6 @@ spec fn end_of_first(pieces: [Block], count: Int) -> Int {
 // The pieces are in order, with no other block among them.
 internal spec fn AudioHeap.can_close_up(self, pieces: [Block]) -> Bool {
   every i in 1..pieces.size { @is_free(pieces[i - 1].end(), pieces[i].offset) }
-}
-
-// The bytes that `audio` lends for a block, if it's live.
-pub spec fn AudioHeap.samples(self, block: Block) -> [u8] {
-  bytes_of(@region[..@records_start], @frame_size, block.offset, block.end())
-}
-
-spec fn bytes_of(audio: [u8], frame_size: Int, from: Int, to: Int) -> [u8] {
-  if 0 <= from * frame_size <= to * frame_size <= audio.size {
-    audio[from * frame_size..to * frame_size]
-  } else {
-    []
-  }
 }
 
 // Whether a piece is exactly the frames between two offsets, or is missing because there are none.
