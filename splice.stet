@@ -9,6 +9,7 @@ import clock
 import ./ledger { Ledger, Stretch }
 import ./record
 
+part calls/cutting, calls/lengthening
 part copying, terms
 part proofs/splice, proofs/sliding
 
@@ -227,87 +228,6 @@ pub fn AudioHeap.allocate(edit self, frames: Int) -> Block fails Refusal {
   @ledger.allocate(edit @region[@records_start..], frames)
 }
 
-// Replaces a block with one that has this many more frames at its end, and the same pin. The added
-// frames aren't cleared. It never needs a spare record.
-//
-// If that many frames are free straight after the block, it takes them, and no audio is copied.
-// Otherwise it's refused if it's pinned, or else copied to the lowest hole that holds the whole new
-// length, which is chosen before its own frames are freed. With no such hole, it slides down to the
-// start of the free frames before it, if those and the ones after it are enough.
-pub fn AudioHeap.lengthen(edit self, block: Block, frames: Int) -> Block fails Refusal {
-  spec can_stay = (old self).is_free(block.end(), block.end() + frames)
-  claim never allocates
-  claim never panics except [ledger.out_of_serials]
-  claim before ledger.out_of_serials() { not (old self).can_make(1) }
-  claim terminates
-  claim if fails { identical(self, old self) }
-  claim if not (old self).is_live(block) {
-    fails :stale_block
-  } else if frames < 1 {
-    fails :bad_size
-  } else if can_stay {
-    succeeds and result.offset == block.offset and @has_same_audio(old self)
-  } else if (old self).has_pin(block) {
-    fails :pinned
-  } else if block.frames + frames > (old self).largest_hole() {
-    fails :no_hole or (succeeds and (old self).starts_gap_before(result.offset, block))
-  } else {
-    succeeds and (old self).is_lowest_free(result.offset, block.frames + frames)
-  }
-
-  // A block that may move is never refused while there's anywhere that the longer one could lie.
-  claim every from: Size {
-    if frames > 0
-        and (old self).is_live(block)
-        and not (old self).has_pin(block)
-        and (old self).is_free_but_for([block], from, from + block.frames + frames) {
-      succeeds
-    }
-  }
-
-  claim if can_stay { gather never called }
-  claim if succeeds {
-    result.frames == block.frames + frames
-      and @samples(result)[..block.frames * @frame_size] == (old self).samples(block)
-      and @has_replaced(old self, [block], [result])
-      and @free_frames() == (old self).free_frames() - frames
-  }
-
-  // No other block is disturbed.
-  claim every other: Block {
-    if other != block and (old self).is_live(other) { @samples(other) == (old self).samples(other) }
-  }
-
-  if not @is_live(block) { fail :stale_block }
-  if frames < 1 { fail :bad_size }
-
-  proof {
-    is_alone(self, block)
-    ledger.widest_is_counted(@ledger, @records())
-    ledger.all_are_counted(@ledger, @records())
-  }
-
-  (low, high) = @ledger.room_around(@records(), block)
-  proof has_room_around(self, block, low, high, block.frames + frames)
-  if frames <= high - block.end() {
-    return @ledger.resize(edit @region[@records_start..], block, block.offset, block.end() + frames)
-  }
-
-  if @ledger.is_pinned(@records(), block) { fail :pinned }
-  if frames > @capacity - block.frames { fail :no_hole }
-
-  length = block.frames + frames
-  if @ledger.lowest_hole(@records(), length) is some(offset) {
-    proof is_lowest_in_heap(self, offset, length)
-    gather(edit @region[..@records_start], @frame_size, [block], offset)
-    return @ledger.join(edit @region[@records_start..], [block], offset, length)
-  }
-
-  if low + length > high { fail :no_hole }
-  gather(edit @region[..@records_start], @frame_size, [block], low)
-  @ledger.resize(edit @region[@records_start..], block, low, low + length)
-}
-
 // Frees a whole block.
 pub fn AudioHeap.release(edit self, block: Block) fails Refusal {
   claim never allocates
@@ -324,153 +244,6 @@ pub fn AudioHeap.release(edit self, block: Block) fails Refusal {
   if not @is_live(block) { fail :stale_block }
   proof is_alone(self, block)
   @ledger.release(edit @region[@records_start..], block)
-}
-
-// Frees a block's frames from `from` up to but not including `to`, counted from its own start, and
-// replaces it with the pieces that are left. They stay where they are. Only a cut that leaves two
-// pieces needs a spare record.
-pub fn AudioHeap.cut(edit self, block: Block, from: Int, to: Int) -> Pieces fails Refusal {
-  claim never allocates
-  claim never panics except [ledger.out_of_serials]
-  claim before ledger.out_of_serials() {
-    not (old self).can_make(Int(from > 0) + Int(to < block.frames))
-  }
-
-  claim terminates
-  claim @has_same_audio(old self)
-  claim succeeds == (old self).can_cut(block, from, to)
-  claim if fails { identical(self, old self) }
-  claim if fails refusal {
-    (old self).is_true_of_cut(refusal, block, 0 <= from <= to <= block.frames)
-  }
-
-  claim if succeeds {
-    spans(result.before, block.offset, block.offset + from)
-      and spans(result.after, block.offset + to, block.end())
-      and @has_replaced(old self, [block], listed(result.before) + listed(result.after))
-      and @has_freed(old self, block.offset + from, block.offset + to)
-  }
-
-  if not @is_live(block) { fail :stale_block }
-  if not 0 <= from <= to <= block.frames { fail :out_of_range }
-
-  keeps_start = from > 0
-  keeps_end = to < block.frames
-  if keeps_start and keeps_end and @block_count() >= @max_blocks { fail :records_full }
-
-  proof is_alone(self, block)
-  edit records = @region[@records_start..]
-  cut_start = block.offset + from
-  cut_end = block.offset + to
-  if keeps_start and keeps_end {
-    (before, after) = @ledger.divide(edit records, block, cut_start, cut_end)
-    Pieces { before, after }
-  } else if keeps_start {
-    Pieces { before: @ledger.resize(edit records, block, block.offset, cut_start), after: none }
-  } else if keeps_end {
-    Pieces { before: none, after: @ledger.resize(edit records, block, cut_end, block.end()) }
-  } else {
-    @ledger.release(edit records, block)
-    Pieces { before: none, after: none }
-  }
-}
-
-// Makes two blocks of one, and frees nothing. The first has `at` frames, and neither may be empty.
-pub fn AudioHeap.split(edit self, block: Block, at: Int) -> (Block, Block) fails Refusal {
-  claim never allocates
-  claim never panics except [ledger.out_of_serials]
-  claim before ledger.out_of_serials() { not (old self).can_make(2) }
-  claim terminates
-  claim @has_same_audio(old self)
-  claim succeeds == (0 < at < block.frames and (old self).can_cut(block, at, at))
-  claim if fails { identical(self, old self) }
-  claim if fails refusal {
-    (old self).is_true_of_cut(refusal, block, 0 < at < block.frames)
-  }
-
-  claim if succeeds {
-    spans(result.0, block.offset, block.offset + at)
-      and spans(result.1, block.offset + at, block.end())
-      and @has_replaced(old self, [block], [result.0, result.1])
-      and @free_frames() == (old self).free_frames()
-  }
-
-  @hollow(block, at, at)
-}
-
-// Makes a cut that has to leave something on both sides.
-pub fn AudioHeap.hollow(edit self, block: Block, from: Int, to: Int) -> (Block, Block)
-    fails Refusal {
-  claim never allocates
-  claim never panics except [ledger.out_of_serials]
-  claim before ledger.out_of_serials() { not (old self).can_make(2) }
-  claim terminates
-  claim @has_same_audio(old self)
-  claim succeeds == (0 < from and to < block.frames and (old self).can_cut(block, from, to))
-  claim if fails { identical(self, old self) }
-  claim if fails refusal {
-    (old self).is_true_of_cut(refusal, block, 0 < from <= to < block.frames)
-  }
-
-  claim if succeeds {
-    spans(result.0, block.offset, block.offset + from)
-      and spans(result.1, block.offset + to, block.end())
-      and @has_replaced(old self, [block], [result.0, result.1])
-      and @has_freed(old self, block.offset + from, block.offset + to)
-  }
-
-  if not 0 < from <= to < block.frames { fail :out_of_range }
-  Pieces { before: some(before), after: some(after) } = @cut(block, from, to) else {
-    panic("the cut is clear of both edges")
-  }
-
-  (before, after)
-}
-
-// Frees a block's first frames. At least one has to be left.
-pub fn AudioHeap.trim_start(edit self, block: Block, frames: Int) -> Block fails Refusal {
-  claim never allocates
-  claim never panics except [ledger.out_of_serials]
-  claim before ledger.out_of_serials() { not (old self).can_make(1) }
-  claim terminates
-  claim @has_same_audio(old self)
-  claim succeeds == ((old self).is_live(block) and 0 <= frames < block.frames)
-  claim if fails { identical(self, old self) }
-  claim if fails refusal {
-    (old self).is_true_of_cut(refusal, block, 0 <= frames < block.frames)
-  }
-
-  claim if succeeds {
-    spans(result, block.offset + frames, block.end())
-      and @has_replaced(old self, [block], [result])
-      and @has_freed(old self, block.offset, block.offset + frames)
-  }
-
-  if not 0 <= frames < block.frames { fail :out_of_range }
-  @cut(block, 0, frames).after else panic("the last frame is kept")
-}
-
-// Frees a block's last frames. At least one has to be left.
-pub fn AudioHeap.trim_end(edit self, block: Block, frames: Int) -> Block fails Refusal {
-  claim never allocates
-  claim never panics except [ledger.out_of_serials]
-  claim before ledger.out_of_serials() { not (old self).can_make(1) }
-  claim terminates
-  claim @has_same_audio(old self)
-  claim succeeds == ((old self).is_live(block) and 0 <= frames < block.frames)
-  claim if fails { identical(self, old self) }
-  claim if fails refusal {
-    (old self).is_true_of_cut(refusal, block, 0 <= frames < block.frames)
-  }
-
-  claim if succeeds {
-    spans(result, block.offset, block.end() - frames)
-      and @has_replaced(old self, [block], [result])
-      and @has_freed(old self, block.end() - frames, block.end())
-  }
-
-  if not 0 <= frames < block.frames { fail :out_of_range }
-  @cut(block, block.frames - frames, block.frames).before else panic("the first frame is kept")
 }
 
 // Replaces the pieces with one block that has their audio, in the order given. It never needs a
@@ -696,39 +469,12 @@ fn AudioHeap.records(self) -> [u8] { @region[@records_start..] }
 
 // The claims above are written in terms of these definitions.
 
-// The free frames straight before the block start at this offset.
-spec fn AudioHeap.starts_gap_before(self, offset: Int, block: Block) -> Bool {
-  @is_free(offset, block.offset) and every from: Size {
-    if @is_free(from, block.offset) { offset <= from }
-  }
-}
-
 // If the pieces are laid end to end from this offset, each pinned one is where it already was.
 internal spec fn AudioHeap.keeps_pins_at(self, pieces: [Block], offset: Int) -> Bool {
   every i in 0..pieces.size {
     if @has_pin(pieces[i]) {
       pieces[i].offset == offset + ledger.total_frames(pieces[..i])
     }
-  }
-}
-
-spec fn listed(piece: Block?) -> [Block] {
-  if piece is some(block) { [block] } else { [] }
-}
-
-spec fn AudioHeap.can_cut(self, block: Block, from: Int, to: Int) -> Bool {
-  @is_live(block)
-    and 0 <= from <= to <= block.frames
-    and (from == 0 or to == block.frames or @block_count() < @max_blocks)
-}
-
-// What a refusal says about a cut is true, and a spare record is only blamed if one would help.
-spec fn AudioHeap.is_true_of_cut(self, refusal: Refusal, block: Block, is_in_range: Bool) -> Bool {
-  match refusal {
-    :stale_block => not @is_live(block)
-    :out_of_range => not is_in_range
-    :records_full => @is_live(block) and is_in_range and @block_count() == @max_blocks
-    else => false
   }
 }
 
@@ -827,13 +573,4 @@ spec fn end_of_first(pieces: [Block], count: Int) -> Int {
 // The pieces are in order, with no other block among them.
 internal spec fn AudioHeap.can_close_up(self, pieces: [Block]) -> Bool {
   every i in 1..pieces.size { @is_free(pieces[i - 1].end(), pieces[i].offset) }
-}
-
-// Whether a piece is exactly the frames between two offsets, or is missing because there are none.
-spec fn spans(piece: Block?, from: Int, to: Int) -> Bool {
-  if piece is some(block) {
-    block.offset == from and block.end() == to and from < to
-  } else {
-    from == to
-  }
 }
