@@ -279,19 +279,22 @@ pub fn Ledger.has_repeat(self, edit records: [u8], blocks: [Block]) -> Bool {
 
 // Whether the pieces, which have this many frames in all, can be laid end to end from where the
 // first one is. Each may cover free frames, its own and those of the pieces listed before it.
-pub fn Ledger.fits_in_place(self, records: [u8], pieces: [Block], frames: Size) -> Bool {
+pub fn Ledger.can_join_in_place(self, records: [u8], pieces: [Block], frames: Size) -> Bool {
   require pieces.size > 0
   proved require @is_valid(records), @holds_all(records, pieces), are_distinct(pieces)
   proved require frames == total_frames(pieces)
   claim never panics
   claim terminates
-  claim result == @can_lay(records, pieces, pieces[0].offset)
+  claim result == @fits_in_place(records, pieces)
 
   from = pieces[0].offset
   end = from + frames
 
-  // `next` passes one record for each piece that starts among those frames. It only gets clear of
-  // them if no other block starts there too.
+  // Any other block that's in the way starts between `from` and `end`. Asking of each record there
+  // whether it's a piece would take a search or a set, so this counts them instead. Those records
+  // follow one another in the tree, from the first piece's on, and `next` steps over one of them
+  // for each piece that starts there. If they're all pieces, that uses them up, and `next` finishes
+  // at `end` or beyond. If one is another block's, there are too few steps, and it finishes short.
   var to: Int = from, next = pieces[0].slot
   for done, piece in pieces {
     invariant to == from + total_frames(pieces[..done]) and can_gather(pieces[..done], from)
@@ -304,6 +307,8 @@ pub fn Ledger.fits_in_place(self, records: [u8], pieces: [Block], frames: Size) 
     }
 
     if from <= piece.offset < end {
+      // The pieces before this one fill the frames up to `to`, so they'd be written over it before
+      // it was copied. Counting wouldn't find that, since it takes no notice of their order.
       if piece.offset < to { return false }
       next = tree.next(records, @shape, next)
     }
@@ -365,7 +370,7 @@ pub fn Ledger.join(
       == (other == result or (not pieces.has(other) and (old self).holds(old records, other)))
   }
 
-  claim @pins(records, result) == is_pinned and @keeps_pins(records, old self, old records)
+  claim @pins(records, result) == is_pinned and @has_same_pins(records, old self, old records)
   claim @block_count == old @block_count - pieces.size + 1
   claim @free_frames == old @free_frames + total_frames(pieces) - frames
 
@@ -460,7 +465,7 @@ pub fn Ledger.release(edit self, edit records: [u8], block: Block) {
     @holds(records, other) == (other != block and (old self).holds(old records, other))
   }
 
-  claim @keeps_pins(records, old self, old records)
+  claim @has_same_pins(records, old self, old records)
   claim @block_count == old @block_count - 1 and @free_frames == old @free_frames + block.frames
 
   proof {
@@ -510,7 +515,7 @@ pub fn Ledger.resize(edit self, edit records: [u8], block: Block, from: Size, to
   }
 
   claim @pins(records, result) == (old self).pins(old records, block)
-  claim @keeps_pins(records, old self, old records)
+  claim @has_same_pins(records, old self, old records)
   claim @block_count == old @block_count
     and @free_frames == old @free_frames + block.frames - (to - from)
 
@@ -577,7 +582,7 @@ pub fn Ledger.divide(
 
   claim @pins(records, result.0) == (old self).pins(old records, block)
   claim @pins(records, result.1) == (old self).pins(old records, block)
-  claim @keeps_pins(records, old self, old records)
+  claim @has_same_pins(records, old self, old records)
   claim @block_count == old @block_count + 1 and @free_frames == old @free_frames + to - from
 
   proof {

@@ -63,7 +63,7 @@ pub fn AudioHeap.consolidate(edit self, pieces: [Block]) -> Block fails Refusal 
     proof {
       lie_end_to_end(self, pieces)
       lie_in_place(pieces)
-      fit_if_laid(self, pieces)
+      ledger_agrees_on_fit(self, pieces)
       ledger.pieces_fit(@ledger, @records(), pieces)
     }
 
@@ -75,11 +75,11 @@ pub fn AudioHeap.consolidate(edit self, pieces: [Block]) -> Block fails Refusal 
   prove identical(self, old self)
   proof {
     ledger.pieces_fit(@ledger, @records(), pieces)
-    fit_if_laid(self, pieces)
+    ledger_agrees_on_fit(self, pieces)
   }
 
   frames = count_frames(pieces)
-  offset = if @ledger.fits_in_place(@records(), pieces, frames) {
+  offset = if @ledger.can_join_in_place(@records(), pieces, frames) {
     pieces[0].offset
   } else {
     @ledger.lowest_hole(@records(), frames) else {

@@ -24,7 +24,7 @@ pub fn AudioHeap.lengthen(edit self, block: Block, frames: Int) -> Block fails R
   } else if (old self).has_pin(block) {
     fails :pinned
   } else if block.frames + frames > (old self).largest_hole() {
-    fails :no_hole or (succeeds and (old self).starts_gap_before(result.offset, block))
+    fails :no_hole or (succeeds and (old self).starts_hole_before(result.offset, block))
   } else {
     succeeds and (old self).is_lowest_free(result.offset, block.frames + frames)
   }
@@ -84,8 +84,8 @@ pub fn AudioHeap.lengthen(edit self, block: Block, frames: Int) -> Block fails R
 
 // ## The words in these claims, besides those in terms.stet
 
-// The free frames straight before the block start at this offset.
-spec fn AudioHeap.starts_gap_before(self, offset: Int, block: Block) -> Bool {
+// The hole straight before the block starts at this offset. With no hole there, it's the block's.
+spec fn AudioHeap.starts_hole_before(self, offset: Int, block: Block) -> Bool {
   @is_free(offset, block.offset) and every from: Size {
     if @is_free(from, block.offset) { offset <= from }
   }

@@ -34,10 +34,12 @@ pub spec fn can_gather(pieces: [Block], offset: Int) -> Bool {
   every i in 0..pieces.size { pieces[i].avoids(offset, offset + total_frames(pieces[..i])) }
 }
 
-// Nor is any other block in their way.
-pub spec fn Ledger.can_lay(self, records: [u8], pieces: [Block], offset: Int) -> Bool {
-  can_gather(pieces, offset)
-    and @is_free_but_for(records, pieces, offset, offset + total_frames(pieces))
+// They can be gathered from where the first one is, and no other block is in their way.
+pub spec fn Ledger.fits_in_place(self, records: [u8], pieces: [Block]) -> Bool {
+  require pieces.size > 0
+
+  from = pieces[0].offset
+  can_gather(pieces, from) and @is_free_but_for(records, pieces, from, from + total_frames(pieces))
 }
 
 pub proof fn pieces_fit(ledger: Ledger, records: [u8], pieces: [Block]) {

@@ -40,7 +40,7 @@ pub spec fn Ledger.pins(self, records: [u8], block: Block) -> Bool {
 }
 
 // Each block that was live before, and still is, is pinned just if it was.
-pub spec fn Ledger.keeps_pins(self, records: [u8], earlier: Ledger, before: [u8]) -> Bool {
+pub spec fn Ledger.has_same_pins(self, records: [u8], earlier: Ledger, before: [u8]) -> Bool {
   every block: Block {
     if @holds(records, block) and earlier.holds(before, block) {
       @pins(records, block) == earlier.pins(before, block)
@@ -80,7 +80,7 @@ pub spec fn Ledger.has_added(
     and @holds(records, block)
     and not earlier.is_past(block)
     and not @pins(records, block)
-    and @keeps_pins(records, earlier, before)
+    and @has_same_pins(records, earlier, before)
     and @block_count == earlier.block_count + 1
     and @free_frames == earlier.free_frames - block.frames
     and every other: Block {

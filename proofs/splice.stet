@@ -57,12 +57,12 @@ proof fn lie_in_place(pieces: [Block]) {
   }
 }
 
-// The ledger's test of all the pieces at once agrees with the rule for each.
-proof fn fit_if_laid(heap: AudioHeap, pieces: [Block]) {
+// The ledger's definition for all the pieces at once agrees with the rule for each.
+proof fn ledger_agrees_on_fit(heap: AudioHeap, pieces: [Block]) {
   require heap.are_pieces(pieces)
 
   spec from = pieces[0].offset
-  claim heap.fits_in_place(pieces) == heap.ledger.can_lay(heap.records(), pieces, from)
+  claim heap.fits_in_place(pieces) == heap.ledger.fits_in_place(heap.records(), pieces)
 
   if heap.fits_in_place(pieces) {
     prove every count in 1..=pieces.size {
@@ -71,7 +71,7 @@ proof fn fit_if_laid(heap: AudioHeap, pieces: [Block]) {
 
     prove ledger.can_gather(pieces, from)
     prove heap.is_free_but_for(pieces, from, end_of_first(pieces, pieces.size))
-  } else if heap.ledger.can_lay(heap.records(), pieces, from) {
+  } else if heap.ledger.fits_in_place(heap.records(), pieces) {
     prove every i in 0..pieces.size {
       heap.is_free_but_for(pieces[..i + 1], end_of_first(pieces, i), end_of_first(pieces, i + 1))
     }
@@ -104,7 +104,7 @@ internal proof fn close_up_in_place(heap: AudioHeap, pieces: [Block]) {
 proof fn has_room_around(heap: AudioHeap, block: Block, low: Size, high: Size, length: Int) {
   require heap.is_live(block), length > block.frames
   require heap.ledger.is_room_around(heap.records(), block, low, high)
-  claim heap.starts_gap_before(low, block)
+  claim heap.starts_hole_before(low, block)
   claim heap.is_free(block.end(), block.offset + length) == (block.offset + length <= high)
   claim every from: Size {
     if heap.is_free_but_for([block], from, from + length) {
