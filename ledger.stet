@@ -3,7 +3,7 @@
 import ./record { Entry, Slot }
 import ./tree { Shape, View, view }
 
-part proofs/ledger, proofs/changes, proofs/joining, proofs/room
+part proofs/ledger, proofs/holes, proofs/changes, proofs/joining, proofs/room
 
 // A run of frames in a heap. It's good until the block is cut, lengthened, rejoined, moved or
 // released, and the heap refuses it from then on. Other heaps always refuse it.

@@ -187,71 +187,3 @@ proof fn division_lays_out(
 
   prove every rank in 0..shape.order.size { is_tiled_at(after, shape, rank) }
 }
-
-// A block that grows over free frames alone stays short of the next one.
-proof fn stops_at_next(ledger: Ledger, records: [u8], block: Block, to: Int) {
-  require ledger.is_valid(records),
-    ledger.holds(records, block),
-    ledger.can_reach(records, block, to)
-
-  spec next = ledger.shape.slot(ledger.shape.rank(block.slot) + 1)
-  claim ledger.shape.rank(next) == ledger.shape.rank(block.slot) + 1
-  claim to <= view(records).entry(next).offset
-
-  tiled(view(records), ledger.shape, ledger.shape.rank(block.slot) + 1)
-  if next != tree.end and to > block.end() {
-    prove ledger.read_block(records, Slot(next)).avoids(block.end(), to)
-  }
-}
-
-// And one that passes over free frames alone stays clear of the one before it.
-proof fn stops_at_previous(ledger: Ledger, records: [u8], block: Block, from: Int) {
-  require ledger.is_valid(records), ledger.holds(records, block)
-  require block.offset <= from or ledger.is_free(records, from, block.offset)
-  claim start(view(records).entry(block.slot)) <= from
-
-  rank = ledger.shape.rank(block.slot)
-  laid_out(view(records), ledger.shape, block.slot)
-  if rank > 0 and from < block.offset {
-    prove ledger.read_block(records, Slot(ledger.shape.slot(rank - 1))).avoids(from, block.offset)
-  }
-}
-
-pub spec fn Ledger.can_reach(self, records: [u8], block: Block, to: Int) -> Bool {
-  to <= block.end() or @is_free(records, block.end(), to)
-}
-
-// The frames on each side of the block are free as far as these offsets, and no further.
-pub spec fn Ledger.is_room_around(self, records: [u8], block: Block, low: Int, high: Int) -> Bool {
-  @is_free(records, low, block.offset)
-    and @is_free(records, block.end(), high)
-    and (every from: Int {
-      if @is_free(records, from, block.offset) { low <= from }
-    })
-    and every to: Int {
-      if @is_free(records, block.end(), to) { to <= high }
-    }
-}
-
-proof fn holes_are_around(ledger: Ledger, records: [u8], block: Block, next: Int) {
-  require ledger.is_valid(records), ledger.holds(records, block)
-  require ledger.shape.rank(next) == ledger.shape.rank(block.slot) + 1
-
-  spec low = start(view(records).entry(block.slot))
-  spec high = view(records).entry(next).offset
-  claim ledger.is_room_around(records, block, low, high)
-
-  laid_out(view(records), ledger.shape, block.slot)
-  hole_is_free(ledger, records, block.slot)
-  prove every from: Int {
-    if ledger.is_free(records, from, block.offset) { low <= from }
-  } by {
-    stops_at_previous(ledger, records, block, from)
-  }
-
-  prove every to: Int {
-    if ledger.is_free(records, block.end(), to) { to <= high }
-  } by {
-    stops_at_next(ledger, records, block, to)
-  }
-}

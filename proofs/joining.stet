@@ -1,6 +1,14 @@
 // What the ledger knows about a list of pieces.
 part of ledger
 
+pub spec fn are_distinct(blocks: [Block]) -> Bool {
+  every j in 0..blocks.size {
+    every i in 0..j { blocks[i] != blocks[j] }
+  }
+}
+
+pub spec fn total_frames(blocks: [Block]) -> Int { blocks.sum(block => block.frames) }
+
 pub spec fn Ledger.holds_all(self, records: [u8], pieces: [Block]) -> Bool {
   every piece in pieces { @holds(records, piece) }
 }

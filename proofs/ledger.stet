@@ -99,14 +99,6 @@ pub spec fn Block.avoids(self, from: Int, to: Int) -> Bool {
   @offset + @frames <= from or to <= @offset
 }
 
-pub spec fn are_distinct(blocks: [Block]) -> Bool {
-  every j in 0..blocks.size {
-    every i in 0..j { blocks[i] != blocks[j] }
-  }
-}
-
-pub spec fn total_frames(blocks: [Block]) -> Int { blocks.sum(block => block.frames) }
-
 // The blocks are just the records that are in the tree, and with their holes they tile the heap.
 spec fn is_laid_out(all: View, shape: Shape) -> Bool {
   opaque
@@ -276,57 +268,4 @@ pub proof fn are_apart(ledger: Ledger, records: [u8], a: Block, b: Block) {
   }
 
   in_order(view(records), ledger.shape, a.slot, b.slot)
-}
-
-proof fn hole_is_free(ledger: Ledger, records: [u8], slot: Int) {
-  require ledger.is_valid(records), ledger.shape.has(slot)
-
-  spec all = view(records)
-  claim ledger.is_free(records, start(all.entry(slot)), all.entry(slot).offset)
-
-  in_bounds(all, ledger.shape, slot)
-  prove every block: Block {
-    if ledger.holds(records, block) { block.avoids(start(all.entry(slot)), all.entry(slot).offset) }
-  } by {
-    in_order(all, ledger.shape, block.slot, slot)
-  }
-}
-
-// Free frames in a row all lie in one hole.
-proof fn is_in_a_hole(ledger: Ledger, records: [u8], from: Size, to: Int) {
-  require ledger.is_valid(records),
-    tree.is_tree(records, ledger.shape),
-    ledger.is_free(records, from, to),
-    from < to
-
-  spec next = tree.first_from(records, ledger.shape, from)
-  claim start(view(records).entry(next)) <= from and to <= view(records).entry(next).offset
-
-  if next != tree.end { prove ledger.read_block(records, next).avoids(from, to) }
-}
-
-pub proof fn is_within_widest(ledger: Ledger, records: [u8], from: Size, to: Int) {
-  require ledger.is_valid(records), ledger.is_free(records, from, to), from < to
-  claim to - from <= widest(records)
-
-  is_in_a_hole(ledger, records, from, to)
-  tree.no_hole_is_wider(records, ledger.shape, tree.first_from(records, ledger.shape, from))
-}
-
-// The hole before this record is the lowest that's as wide as this.
-proof fn is_lowest(ledger: Ledger, records: [u8], next: Int, frames: Int, from: Size) {
-  spec all = view(records)
-
-  require ledger.is_valid(records), ledger.shape.has(next), frames > 0
-  require every rank in 0..ledger.shape.rank(next) {
-    all.entry(ledger.shape.slot(rank)).hole < frames
-  }
-
-  claim if ledger.is_free(records, from, from + frames) { start(all.entry(next)) <= from }
-
-  if ledger.is_free(records, from, from + frames) {
-    found = tree.first_from(records, ledger.shape, from)
-    is_in_a_hole(ledger, records, from, from + frames)
-    in_order(all, ledger.shape, next, found)
-  }
 }
