@@ -162,19 +162,10 @@ pub fn Ledger.lowest_hole(self, records: [u8], frames: Size) -> Size? {
   claim never panics
   claim terminates
   claim (result is none) == (widest(records) < frames)
-  claim if result is some(offset) { @is_free(records, offset, offset + frames) }
-  claim every from: Size {
-    if @is_free(records, from, from + frames) and result is some(offset) { offset <= from }
-  }
+  claim if result is some(offset) { @is_lowest_free(records, offset, frames) }
 
   next = try tree.first_fit(records, @shape, frames)
-  proof hole_is_free(self, records, next)
-  prove every from: Size {
-    if @is_free(records, from, from + frames) { start(view(records).entry(next)) <= from }
-  } by {
-    is_lowest(self, records, next, frames, from)
-  }
-
+  proof first_fit_is_lowest(self, records, next, frames)
   hole_start(records, next)
 }
 
@@ -330,19 +321,10 @@ pub fn Ledger.allocate(edit self, edit records: [u8], frames: Size) -> Block {
   claim before out_of_serials() { not (old self).can_make(1) }
   claim terminates
   claim @has_added(records, old self, old records, result) and result.frames == frames
-  claim (old self).is_free(old records, result.offset, result.end())
-  claim every from: Size {
-    if (old self).is_free(old records, from, from + frames) { result.offset <= from }
-  }
+  claim (old self).is_lowest_free(old records, result.offset, frames)
 
   next = tree.first_fit(records, @shape, frames) else panic("the caller found a hole")
-  proof hole_is_free(self, records, next)
-  prove every from: Size {
-    if @is_free(records, from, from + frames) { start(view(records).entry(next)) <= from }
-  } by {
-    is_lowest(self, records, next, frames, from)
-  }
-
+  proof first_fit_is_lowest(self, records, next, frames)
   @insert_before(edit records, next, hole_start(records, next), frames)
 }
 
@@ -450,6 +432,7 @@ fn Ledger.insert_before(
     blocks_fit(view(records), @shape)
   }
 
+  @block_count += 1
   @free_frames -= frames
   proof unfold @is_valid(records)
   block
@@ -603,20 +586,22 @@ pub fn Ledger.divide(
     blocks_fit(view(records), @shape)
   }
 
+  @block_count += 1
   @free_frames += to - from
   (before, after)
 }
 
+// Returns a record for a new block, and takes it off the chain if it's a vacant one. The caller has
+// to count the block before it takes another.
 fn Ledger.take_slot(edit self, records: [u8]) -> Slot {
   proved require view(records).has(@spare_slot()), @block_count < max_blocks(records) < 1 << 32
   claim never panics
   claim result == (old self).spare_slot()
 
-  @block_count += 1
   @spares = proof_only(without_last(@spares))
 
   // With none vacant, the slots in use are the lowest ones.
-  if @vacant == tree.end { return Slot(@block_count) }
+  if @vacant == tree.end { return Slot(@block_count + 1) }
   slot = @vacant
   @vacant = record.parent(records, slot)
   slot

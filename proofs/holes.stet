@@ -36,21 +36,23 @@ pub proof fn is_within_widest(ledger: Ledger, records: [u8], from: Size, to: Int
   tree.no_hole_is_wider(records, ledger.shape, tree.first_from(records, ledger.shape, from))
 }
 
-// The hole before this record is the lowest that's as wide as this.
-proof fn is_lowest(ledger: Ledger, records: [u8], next: Int, frames: Int, from: Size) {
+// The first hole that's wide enough starts the lowest run of that many free frames.
+proof fn first_fit_is_lowest(ledger: Ledger, records: [u8], next: Int, frames: Int) {
   spec all = view(records)
 
-  require ledger.is_valid(records), ledger.shape.has(next), frames > 0
+  require ledger.is_valid(records), ledger.shape.has(next), 0 < frames <= all.entry(next).hole
   require every rank in 0..ledger.shape.rank(next) {
     all.entry(ledger.shape.slot(rank)).hole < frames
   }
 
-  claim if ledger.is_free(records, from, from + frames) { start(all.entry(next)) <= from }
+  claim ledger.is_lowest_free(records, start(all.entry(next)), frames)
 
-  if ledger.is_free(records, from, from + frames) {
-    found = tree.first_from(records, ledger.shape, from)
+  hole_is_free(ledger, records, next)
+  prove every from: Size {
+    if ledger.is_free(records, from, from + frames) { start(all.entry(next)) <= from }
+  } by {
     is_in_a_hole(ledger, records, from, from + frames)
-    in_order(all, ledger.shape, next, found)
+    in_order(all, ledger.shape, next, tree.first_from(records, ledger.shape, from))
   }
 }
 

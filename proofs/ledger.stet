@@ -95,6 +95,13 @@ pub spec fn Ledger.is_free(self, records: [u8], from: Int, to: Int) -> Bool {
   }
 }
 
+// This many frames are free from this offset on, and from no lower one.
+pub spec fn Ledger.is_lowest_free(self, records: [u8], offset: Int, frames: Int) -> Bool {
+  @is_free(records, offset, offset + frames) and every from: Size {
+    if @is_free(records, from, from + frames) { offset <= from }
+  }
+}
+
 pub spec fn Block.avoids(self, from: Int, to: Int) -> Bool {
   @offset + @frames <= from or to <= @offset
 }

@@ -123,11 +123,7 @@ proof fn has_room_around(heap: AudioHeap, block: Block, low: Size, high: Size, l
 }
 
 proof fn is_lowest_in_heap(heap: AudioHeap, offset: Int, frames: Int) {
-  require heap.ledger.is_free(heap.records(), offset, offset + frames)
-  require every from: Size {
-    if heap.ledger.is_free(heap.records(), from, from + frames) { offset <= from }
-  }
-
+  require heap.ledger.is_lowest_free(heap.records(), offset, frames)
   claim heap.is_lowest_free(offset, frames)
 }
 
