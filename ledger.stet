@@ -387,7 +387,35 @@ pub fn Ledger.join(
     return @resize(edit records, pieces[0], offset, offset + frames)
   }
 
-  @release(edit records, pieces[0])
+  @relocate(edit records, pieces[0], offset, frames)
+}
+
+// Replaces an unpinned block with one elsewhere, whose frames have to be free once it's gone.
+// Unlike `resize`, this can take it past other blocks.
+pub fn Ledger.relocate(
+  edit self,
+  edit records: [u8],
+  block: Block,
+  offset: Size,
+  frames: Size,
+) -> Block {
+  proved require @is_valid(records), @holds(records, block), not @pins(records, block)
+  proved require frames > 0, @is_free_but_for(records, [block], offset, offset + frames)
+  claim never panics except [out_of_serials]
+  claim before out_of_serials() { not (old self).can_make(1) }
+  claim terminates
+  claim @follows(records, old self, old records, 1)
+  claim result.offset == offset and result.frames == frames and not (old self).is_past(result)
+  claim every other: Block {
+    @holds(records, other)
+      == (other == result or (other != block and (old self).holds(old records, other)))
+  }
+
+  claim not @pins(records, result) and @has_same_pins(records, old self, old records)
+  claim @block_count == old @block_count
+    and @free_frames == old @free_frames + block.frames - frames
+
+  @release(edit records, block)
   proof is_in_a_hole(self, records, offset, offset + frames)
 
   @insert_before(edit records, tree.first_from(records, @shape, offset), offset, frames)

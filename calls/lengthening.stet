@@ -74,12 +74,11 @@ pub fn AudioHeap.lengthen(edit self, block: Block, frames: Int) -> Block fails R
   if @ledger.lowest_hole(@records(), length) is some(offset) {
     proof is_lowest_in_heap(self, offset, length)
     gather(edit @region[..@records_start], @frame_size, [block], offset)
-    return @ledger.join(edit @region[@records_start..], [block], offset, length)
+    return @ledger.relocate(edit @region[@records_start..], block, offset, length)
   }
 
   if low + length > high { fail :no_hole }
-  gather(edit @region[..@records_start], @frame_size, [block], low)
-  @ledger.resize(edit @region[@records_start..], block, low, low + length)
+  @slide(block, low, length)
 }
 
 // ## The words in these claims, besides those in terms.stet

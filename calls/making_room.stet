@@ -48,7 +48,7 @@ pub fn AudioHeap.make_room(edit self, frames: Int) -> List<Move> fails Refusal {
     // The block is inside the stretch, so it isn't pinned, and only free frames lie below it.
     proof can_slide(old self, self, stretch, frames, moves, to, reached, original)
     spec (before, earlier_moves) = (self, moves)
-    moves.push(Move { original, replacement: @slide(original, to) })
+    moves.push(Move { original, replacement: @slide(original, to, original.frames) })
     proof clearing_goes_on(
       old self,
       before,

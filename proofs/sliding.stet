@@ -1,33 +1,6 @@
 // Why sliding a stretch's blocks down, one at a time, makes room and loses nothing.
 part of splice
 
-// It's the same heap, once it has moved this many blocks.
-spec fn AudioHeap.follows(self, earlier: AudioHeap, moved: Int) -> Bool {
-  @ledger.follows(@records(), earlier.ledger, earlier.records(), moved)
-    and @capacity == earlier.capacity
-    and @frame_size == earlier.frame_size
-    and @max_blocks == earlier.max_blocks
-    and @block_count() == earlier.block_count()
-    and @free_frames() == earlier.free_frames()
-}
-
-// One block has been moved, with its audio and its pin, and all others are as they were.
-spec fn AudioHeap.has_slid(self, earlier: AudioHeap, block: Block, moved: Block) -> Bool {
-  @follows(earlier, 1)
-    and not earlier.ledger.is_past(moved)
-    and moved.frames == block.frames
-    and @samples(moved) == earlier.samples(block)
-    and @has_pin(moved) == earlier.has_pin(block)
-    and (every other: Block {
-      @is_live(other) == (other == moved or (other != block and earlier.is_live(other)))
-    })
-    and every other: Block {
-      if other != block and earlier.is_live(other) {
-        @samples(other) == earlier.samples(other) and @has_pin(other) == earlier.has_pin(other)
-      }
-    }
-}
-
 // The stretch's blocks that were below `reached` now lie below `to`, and the frames between are
 // free.
 spec fn AudioHeap.is_clearing(
@@ -123,6 +96,7 @@ proof fn clearing_goes_on(
   require before.is_clearing(start, stretch, moves, to, reached)
   require before.is_first_from(block, to), block.offset < stretch.to
   require heap.has_slid(before, block, move.replacement), move.replacement.offset == to
+  require move.replacement.frames == block.frames
 
   claim heap.is_clearing(start, stretch, all, to + block.frames, block.end())
 

@@ -15,11 +15,6 @@ internal proof fn is_alone(heap: AudioHeap, block: Block) {
   ledger.is_inside(heap.ledger, heap.records(), block)
 }
 
-spec fn is_same_outside(before: [u8], after: [u8], from: Int, to: Int) -> Bool {
-  after.size == before.size
-    and every i in 0..before.size { from <= i < to or after[i] == before[i] }
-}
-
 proof fn scales(frame_size: Int, from: Int, to: Int) {
   require frame_size > 0
   claim if from <= to { from * frame_size <= to * frame_size }
