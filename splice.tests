@@ -52,6 +52,17 @@ fn AudioHeap.layout(self) -> List<(Int, Int)> {
 // All that a call could change.
 fn AudioHeap.snapshot(self) -> (List<u8>, [Int; 4]) { (@region, ledger.counters(@ledger)) }
 
+// Expects a call to be refused for this reason, and to change nothing.
+fn AudioHeap.expect_refused<T>(
+  edit self,
+  expected: Refusal,
+  call: fn(edit AudioHeap) -> T fails Refusal,
+) {
+  before = @snapshot()
+  expect call(edit self) fails refusal and refusal == expected
+  expect @snapshot() == before
+}
+
 // Makes room in a numbered heap, and expects just these blocks to move, with their audio, to these
 // offsets. Returns their replacements.
 fn AudioHeap.expect_moves(edit self, frames: Int, moved: [Block], offsets: [Int]) -> List<Block> {
@@ -106,11 +117,9 @@ test "a block goes in the lowest hole that fits, and holes that meet become one"
 test "an allocation that's refused changes nothing" {
   var heap = numbered_heap(10, 1)
   _ = heap.allocate(4)
-  before = heap.snapshot()
-  expect heap.allocate(each(0, -1)) fails :bad_size
-  expect heap.allocate(each(7, Int.max_value())) fails :no_hole
-  expect heap.allocate(6) fails :records_full
-  expect heap.snapshot() == before
+  heap.expect_refused(:bad_size, (edit it) => it.allocate(each(0, -1)))
+  heap.expect_refused(:no_hole, (edit it) => it.allocate(each(7, Int.max_value())))
+  heap.expect_refused(:records_full, (edit it) => it.allocate(6))
 }
 
 // ## Blocks that are used up, or are another heap's
@@ -140,21 +149,20 @@ test "every call refuses a live block from a heap that has had just the same cal
   var heap = numbered_heap(10, 4), twin = numbered_heap(10, 4)
   (first, second) = heap.split(heap.allocate(10), 4)
   (_, foreign) = twin.split(twin.allocate(10), 4)
-  before = heap.snapshot()
   expect foreign != second and not heap.is_live(foreign)
-  expect heap.audio(foreign) fails :stale_block
-  expect heap.release(foreign) fails :stale_block
-  expect heap.cut(foreign, 1, 2) fails :stale_block
-  expect heap.hollow(foreign, 1, 2) fails :stale_block
-  expect heap.split(foreign, 1) fails :stale_block
-  expect heap.trim_start(foreign, 1) fails :stale_block
-  expect heap.trim_end(foreign, 1) fails :stale_block
-  expect heap.consolidate([first, foreign]) fails :stale_block
-  expect heap.lengthen(foreign, 1) fails :stale_block
-  expect heap.pin(foreign) fails :stale_block
-  expect heap.unpin(foreign) fails :stale_block
-  expect heap.is_pinned(foreign) fails :stale_block
-  expect heap.snapshot() == before and twin.is_live(foreign)
+  heap.expect_refused(:stale_block, (edit it) => copy it.audio(foreign))
+  heap.expect_refused(:stale_block, (edit it) => it.release(foreign))
+  heap.expect_refused(:stale_block, (edit it) => it.cut(foreign, 1, 2))
+  heap.expect_refused(:stale_block, (edit it) => it.hollow(foreign, 1, 2))
+  heap.expect_refused(:stale_block, (edit it) => it.split(foreign, 1))
+  heap.expect_refused(:stale_block, (edit it) => it.trim_start(foreign, 1))
+  heap.expect_refused(:stale_block, (edit it) => it.trim_end(foreign, 1))
+  heap.expect_refused(:stale_block, (edit it) => it.consolidate([first, foreign]))
+  heap.expect_refused(:stale_block, (edit it) => it.lengthen(foreign, 1))
+  heap.expect_refused(:stale_block, (edit it) => it.pin(foreign))
+  heap.expect_refused(:stale_block, (edit it) => it.unpin(foreign))
+  heap.expect_refused(:stale_block, (edit it) => it.is_pinned(foreign))
+  expect twin.is_live(foreign)
 }
 
 test "a larger heap's block is refused, even if this heap has no such record" {

@@ -88,9 +88,7 @@ test "a shorter retake has the rest slide down, unless that's pinned" {
   var (heap, blocks) = heap_with(100, 3, [(0, 40), (50, 40), (92, 8)])
   pieces = [blocks[0], blocks[2], blocks[1]]
   heap.pin(blocks[1])
-  before = heap.snapshot()
-  expect heap.consolidate(pieces) fails :pinned
-  expect heap.snapshot() == before
+  heap.expect_refused(:pinned, (edit it) => it.consolidate(pieces))
 
   heap.unpin(blocks[1])
   _ = heap.expect_joined(pieces, 0, 88)
@@ -100,9 +98,7 @@ test "a retake that's longer than its hollow needs a hole for the whole take" {
   var (heap, blocks) = heap_with(each(101, 200), 3, [(0, 40), (50, 40), (90, 11)])
   pieces = [blocks[0], blocks[2], blocks[1]]
   if heap.capacity == 101 {
-    before = heap.snapshot()
-    expect heap.consolidate(pieces) fails :no_hole
-    expect heap.snapshot() == before
+    heap.expect_refused(:no_hole, (edit it) => it.consolidate(pieces))
   } else {
     _ = heap.expect_joined(pieces, 101, 91)
   }
@@ -131,9 +127,7 @@ test "pinned pieces close up only once the one that slides is unpinned" {
   (first, second) = heap.hollow(b, 10, 20)
   expect span(first) == (20, 10) and span(second) == (40, 10)
   expect heap.is_pinned(first) and heap.is_pinned(second)
-  before = heap.snapshot()
-  expect heap.consolidate([first, second]) fails :pinned
-  expect heap.snapshot() == before
+  heap.expect_refused(:pinned, (edit it) => it.consolidate([first, second]))
 
   heap.unpin(second)
   joined = heap.consolidate([first, second])
@@ -182,12 +176,10 @@ test "a consolidation that's refused changes nothing" {
   whole = heap.allocate(4)
   (first, rest) = heap.split(whole, 2)
   (_, third) = heap.split(rest, 1)
-  before = heap.snapshot()
-  expect heap.consolidate([]) fails :bad_size
-  expect heap.consolidate([first, whole]) fails :stale_block
-  expect heap.consolidate([first, third, first]) fails :repeated_block
-  expect heap.consolidate([first, third]) fails :no_hole
-  expect heap.snapshot() == before
+  heap.expect_refused(:bad_size, (edit it) => it.consolidate([]))
+  heap.expect_refused(:stale_block, (edit it) => it.consolidate([first, whole]))
+  heap.expect_refused(:repeated_block, (edit it) => it.consolidate([first, third, first]))
+  heap.expect_refused(:no_hole, (edit it) => it.consolidate([first, third]))
 }
 
 test "a stale piece is blamed ahead of a repeat" {
@@ -203,8 +195,6 @@ test "a pin is blamed after a repeat and ahead of having no hole, and only if it
   expect heap.consolidate([a, d]) fails :no_hole
 
   heap.pin(each(a, d))
-  before = heap.snapshot()
-  expect heap.consolidate([a, d, a]) fails :repeated_block
-  expect heap.consolidate([a, d]) fails :pinned
-  expect heap.snapshot() == before
+  heap.expect_refused(:repeated_block, (edit it) => it.consolidate([a, d, a]))
+  heap.expect_refused(:pinned, (edit it) => it.consolidate([a, d]))
 }

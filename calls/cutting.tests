@@ -75,10 +75,8 @@ test "every piece that a cut leaves has the block's pin, whatever its record hel
 test "with no spare record, a cut in the middle changes nothing, but trims still work" {
   var heap = numbered_heap(10, 1)
   block = heap.allocate(10)
-  before = heap.snapshot()
-  expect heap.cut(block, 3, 5) fails :records_full
-  expect heap.split(block, 3) fails :records_full
-  expect heap.snapshot() == before
+  heap.expect_refused(:records_full, (edit it) => it.cut(block, 3, 5))
+  heap.expect_refused(:records_full, (edit it) => it.split(block, 3))
 
   trimmed = heap.trim_end(heap.trim_start(block, 3), 5)
   expect heap.layout() == [(3, 2)] and heap.audio(trimmed) == [6, 7, 8, 9]
@@ -88,20 +86,17 @@ test "with no spare record, a cut in the middle changes nothing, but trims still
 test "positions that are out of range change nothing" {
   var heap = numbered_heap(10, 4)
   block = heap.allocate(5)
-  before = heap.snapshot()
   outside = each(-1, 6, Int.min_value(), Int.max_value())
-  expect heap.cut(block, outside, 3) fails :out_of_range
-  expect heap.cut(block, 3, outside) fails :out_of_range
-  expect heap.cut(block, 3, 2) fails :out_of_range
-  expect heap.split(block, each(0, 5, outside)) fails :out_of_range
-  expect heap.hollow(block, 0, 3) fails :out_of_range
-  expect heap.hollow(block, 3, 5) fails :out_of_range
+  heap.expect_refused(:out_of_range, (edit it) => it.cut(block, outside, 3))
+  heap.expect_refused(:out_of_range, (edit it) => it.cut(block, 3, outside))
+  heap.expect_refused(:out_of_range, (edit it) => it.cut(block, 3, 2))
+  heap.expect_refused(:out_of_range, (edit it) => it.split(block, each(0, 5, outside)))
+  heap.expect_refused(:out_of_range, (edit it) => it.hollow(block, 0, 3))
+  heap.expect_refused(:out_of_range, (edit it) => it.hollow(block, 3, 5))
   for frames in [5, outside] {
-    expect heap.trim_start(block, frames) fails :out_of_range
-    expect heap.trim_end(block, frames) fails :out_of_range
+    heap.expect_refused(:out_of_range, (edit it) => it.trim_start(block, frames))
+    heap.expect_refused(:out_of_range, (edit it) => it.trim_end(block, frames))
   }
-
-  expect heap.snapshot() == before
 }
 
 test "a block can't be cut twice" {

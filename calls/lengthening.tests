@@ -82,9 +82,7 @@ test "a block only slides if no hole holds it, even when the slide would take it
 
 test "a take slides down into the free frames before it, if they're enough" {
   var (heap, blocks) = heap_with(100, 1, [(10, 90)])
-  before = heap.snapshot()
-  expect heap.lengthen(blocks[0], 11) fails :no_hole
-  expect heap.snapshot() == before
+  heap.expect_refused(:no_hole, (edit it) => it.lengthen(blocks[0], 11))
 
   longer = heap.expect_longer(blocks[0], 1, 0)
   expect span(longer) == (0, 91) and heap.audio(longer).starts_with(numbers_of(blocks[0]))
@@ -110,27 +108,23 @@ test "a pinned block can be lengthened until it fills the heap, and stays pinned
 
 test "a pinned block isn't moved to lengthen it, and the pin is blamed whatever holes there are" {
   var (heap, _, b, c, _) = scattered_heap()
-  heap.release(b)
+  has_large_hole = each(false, true)
+  if has_large_hole { heap.release(b) }
   heap.pin(c)
-  before = heap.snapshot()
-  expect heap.lengthen(c, 0) fails :bad_size
-  expect heap.lengthen(c, each(11, 40, 41, 56, Int.max_value())) fails :pinned
-  expect heap.snapshot() == before
+  heap.expect_refused(:bad_size, (edit it) => it.lengthen(c, 0))
+  for frames in [11, 16, 40, 41, 56, Int.max_value()] {
+    heap.expect_refused(:pinned, (edit it) => it.lengthen(c, frames))
+  }
 
-  heap.unpin(c)
-  _ = heap.expect_longer(c, 40, 10)
-}
+  // The caller can unpin it, or ask for less.
+  if has_large_hole {
+    heap.unpin(c)
+    _ = heap.expect_longer(c, 40, 10)
+  } else {
+    longer = heap.expect_longer(c, 10, 55)
+    expect span(longer) == (55, 15) and heap.is_pinned(longer)
+  }
 
-test "a pinned take is refused as pinned, and not sent to make room that it couldn't use" {
-  var (heap, _, _, c, _) = scattered_heap()
-  heap.pin(c)
-  before = heap.snapshot()
-  expect heap.lengthen(c, each(11, 16, Int.max_value())) fails :pinned
-  expect heap.lengthen(c, 0) fails :bad_size
-  expect heap.snapshot() == before
-
-  longer = heap.expect_longer(c, 10, 55)
-  expect span(longer) == (55, 15) and heap.is_pinned(longer)
   expect heap.lengthen(c, 11) fails :stale_block
 }
 
@@ -138,23 +132,17 @@ test "a pinned take is refused as pinned, and not sent to make room that it coul
 
 test "a lengthening that's refused changes nothing" {
   var (heap, _, b, _, _) = scattered_heap()
-  before = heap.snapshot()
-  expect heap.lengthen(b, each(0, -1, Int.min_value())) fails :bad_size
-  expect heap.lengthen(b, each(16, 70, 71, Int.max_value())) fails :no_hole
-  expect heap.snapshot() == before
+  heap.expect_refused(:bad_size, (edit it) => it.lengthen(b, each(0, -1, Int.min_value())))
+  heap.expect_refused(:no_hole, (edit it) => it.lengthen(b, each(16, 70, 71, Int.max_value())))
 }
 
 test "a stale block can't be lengthened, whatever the size" {
   var (heap, _, b, _, _) = scattered_heap()
   heap.release(b)
-  before = heap.snapshot()
-  expect heap.lengthen(b, each(1, 0, Int.max_value())) fails :stale_block
-  expect heap.snapshot() == before
+  heap.expect_refused(:stale_block, (edit it) => it.lengthen(b, each(1, 0, Int.max_value())))
 }
 
 test "a take that's hemmed in is refused, though plenty is free" {
   var (heap, blocks) = heap_with(100, 8, [(0, 60), (60, 1)])
-  before = heap.snapshot()
-  expect heap.lengthen(blocks[0], 1) fails :no_hole
-  expect heap.snapshot() == before
+  heap.expect_refused(:no_hole, (edit it) => it.lengthen(blocks[0], 1))
 }

@@ -19,10 +19,11 @@ test "making room changes nothing if there's a hole already, or if it's refused"
   heap.pin(c)
   before = heap.snapshot()
   _ = heap.expect_moves(10, [], [])
-  expect heap.make_room(each(0, Int.min_value())) fails :bad_size
-  expect heap.make_room(each(36, Int.max_value())) fails :no_hole
-  expect heap.make_room(21) fails :pinned
   expect heap.snapshot() == before
+
+  heap.expect_refused(:bad_size, (edit it) => it.make_room(each(0, Int.min_value())))
+  heap.expect_refused(:no_hole, (edit it) => it.make_room(each(36, Int.max_value())))
+  heap.expect_refused(:pinned, (edit it) => it.make_room(21))
 }
 
 test "making room moves only the cheapest stretch's blocks" {
