@@ -183,22 +183,27 @@ fn Pair.new(capacity: Int, max_blocks: Int) -> Pair {
 
 fn Pair.block(self, owner: Int) -> Block { @blocks.get(owner) else panic("it was made") }
 
+// Makes a call on each. If the model refuses it, the heap has to give the same refusal, and this
+// returns none. Otherwise it returns both answers.
+fn answers<M: Owned, H: Owned>(
+  on_model: fn() -> M fails Refusal,
+  on_heap: fn() -> H fails Refusal,
+) -> (M, H)? {
+  answer = on_model() catch expected {
+    expect on_heap() fails refusal and refusal == expected
+    return none
+  }
+
+  (answer, on_heap())
+}
+
 // Makes a call on each, and expects the same refusal or the same blocks, new or old.
 fn Pair.both(
   edit self,
   on_model: fn(edit Model) -> List<Int> fails Refusal,
   on_heap: fn(edit AudioHeap) -> List<Block> fails Refusal,
 ) {
-  owners = on_model(edit @model) catch expected {
-    _ = on_heap(edit @heap) catch actual {
-      expect actual == expected
-      return
-    }
-
-    panic("the heap should have refused: {expected}")
-  }
-
-  blocks = on_heap(edit @heap)
+  (owners, blocks) = answers(() => on_model(edit @model), () => on_heap(edit @heap)) else return
   expect blocks.size == owners.size
   for i, owner in owners { expect @blocks.get_or_insert(owner, blocks[i]) == blocks[i] }
 }
@@ -328,16 +333,9 @@ fn Pair.make_room(edit self, edit rng: random.Rng) {
 }
 
 fn Pair.expect_same_cost(self, frames: Int) {
-  stretch = @model.best_stretch(frames) catch expected {
-    _ = @heap.cost_of_room(frames) catch actual {
-      expect actual == expected
-      return
-    }
-
-    panic("the heap should have refused: {expected}")
-  }
-
-  expect @heap.cost_of_room(frames) == @model.owned_in(stretch)
+  (stretch, cost) =
+    answers(() => @model.best_stretch(frames), () => @heap.cost_of_room(frames)) else return
+  expect cost == @model.owned_in(stretch)
 }
 
 test "the heap agrees with an owner for every frame" (seed: u32) {
