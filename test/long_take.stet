@@ -1,6 +1,7 @@
 // Records an hour of 48 kHz, 24-bit stereo that fills its heap, cuts it into 100,000 pieces and
 // rejoins them. Every surviving frame is checked, and each stage is timed.
 import splice { AudioHeap, Block }
+import ./checks { check_audio, check_block }
 
 const frames = 3600 * 48_000
 const frame_size = 6
@@ -10,27 +11,25 @@ const piece_count = 100_000
 const stretch = frames / piece_count
 const kept = stretch / 4
 
-// Each frame holds the number of the frame that it was recorded as.
-fn record_numbers(edit audio: [u8]) {
+// Numbers the frames, from this one on.
+fn record_numbers(edit audio: [u8], first: Int) {
   for frame in 0..audio.size / frame_size {
-    audio.store_le32(frame * frame_size, u32(frame))
-    audio.store_le16(frame * frame_size + 4, u16.wrap(~frame))
+    audio.store_le32(frame * frame_size, u32(first + frame))
+    audio.store_le16(frame * frame_size + 4, u16.wrap(~(first + frame)))
   }
 }
 
-fn has_numbers(audio: [u8], first: Int) -> Bool {
-  for frame in 0..audio.size / frame_size {
-    if audio.load_le32(frame * frame_size) != u32(first + frame) { return false }
-    if audio.load_le16(frame * frame_size + 4) != u16.wrap(~(first + frame)) { return false }
-  }
-
-  true
+// What was recorded in the frames that this piece keeps.
+fn audio_of_piece(number: Int) -> List<u8> {
+  var audio = List.filled(kept * frame_size, u8(0))
+  record_numbers(edit audio, number * stretch)
+  audio
 }
 
 fn main() {
   var heap = AudioHeap.new(frames, frame_size, piece_count)
   var rest = heap.allocate(frames)
-  record_numbers(edit heap.audio(rest))
+  record_numbers(edit heap.audio(rest), 0)
 
   started_cuts = Clock.monotonic()
   var pieces = List<Block>()
@@ -45,8 +44,7 @@ fn main() {
 
   if heap.free_frames() != frames - kept * piece_count { panic("the cuts freed the wrong amount") }
   for i, piece in pieces {
-    if piece.offset != i * stretch or piece.frames != kept { panic("piece {i} has moved") }
-    if not has_numbers(heap.audio(piece), i * stretch) { panic("piece {i} has changed") }
+    check_block(heap, piece, i * stretch, audio_of_piece(i), "piece {i}")
   }
 
   started_join = Clock.monotonic()
@@ -55,7 +53,6 @@ fn main() {
 
   if heap.largest_hole() != frames - kept * piece_count { panic("the holes didn't merge") }
   for i in 0..piece_count {
-    audio = heap.audio(joined).chunk(i, kept * frame_size)
-    if not has_numbers(audio, i * stretch) { panic("piece {i} was rejoined wrongly") }
+    check_audio(heap, joined, i * kept, audio_of_piece(i), "the take")
   }
 }

@@ -1,6 +1,7 @@
 // Cuts, rejoins, lengthens and moves takes that lie on both sides of the 4 GiB mark, and of frame
 // 2^32. Only the pages near those are touched, so this needs little memory.
 import splice { AudioHeap, Block }
+import ./checks { check_block }
 
 // The frames in a take.
 const length = 1000
@@ -12,17 +13,12 @@ fn record_take(edit heap: AudioHeap, seed: Int) -> Block {
   block
 }
 
-fn check(heap: AudioHeap, block: Block, offset: Int, audio: [u8], step: Str) {
-  if block.offset != offset { panic("{step}: it's at {block.offset}, and not {offset}") }
-  if heap.audio(block) != audio { panic("{step}: its audio has changed") }
-}
-
 // Consolidates the pieces, and checks that the result has their audio.
 fn rejoin(edit heap: AudioHeap, pieces: [Block], offset: Int, step: Str) -> Block {
   var expected = List<u8>()
   for piece in pieces { expected.extend(heap.audio(piece)) }
   joined = heap.consolidate(pieces)
-  check(heap, joined, offset, expected, step)
+  check_block(heap, joined, offset, expected, step)
   joined
 }
 
@@ -34,16 +30,16 @@ fn edit_takes(frame_size: Int, far: Int) {
   _ = heap.allocate(far - length)
   high = record_take(edit heap, 100)
   high_audio = copy heap.audio(high)
-  check(heap, low, 0, low_audio, "the low take")
+  check_block(heap, low, 0, low_audio, "the low take")
 
   (before, after) = heap.hollow(high, 100, 300)
-  check(heap, before, far, high_audio[..100 * frame_size], "before the cut")
-  check(heap, after, far + 300, high_audio[300 * frame_size..], "after the cut")
+  check_block(heap, before, far, high_audio[..100 * frame_size], "before the cut")
+  check_block(heap, after, far + 300, high_audio[300 * frame_size..], "after the cut")
   closed = rejoin(edit heap, [before, after], far, "closed up")
 
   (first, second) = heap.split(closed, 250)
   swapped = rejoin(edit heap, [second, first], far + 250, "copied in behind")
-  check(heap, low, 0, low_audio, "the low take, afterward")
+  check_block(heap, low, 0, low_audio, "the low take, afterward")
 
   both = rejoin(edit heap, [low, swapped], swapped.end(), "moved to a high hole")
   (most, tail) = heap.split(both, both.frames - 400)
@@ -62,7 +58,7 @@ fn slide_take(frame_size: Int, far: Int) {
   high = heap.trim_start(record_take(edit heap, 0), 100)
   audio = copy heap.audio(high)
   [move] = heap.make_room(200) else panic("just the take should have moved")
-  check(heap, move.replacement, far, audio, "slid down")
+  check_block(heap, move.replacement, far, audio, "slid down")
   _ = lengthen(edit heap, heap.trim_start(move.replacement, 100), 250, far, "slid to lengthen it")
 }
 
@@ -71,7 +67,7 @@ fn lengthen(edit heap: AudioHeap, block: Block, frames: Int, offset: Int, step: 
   audio = copy heap.audio(block)
   longer = heap.lengthen(block, frames)
   heap.audio(longer)[audio.size..].fill(0)
-  check(heap, longer, offset, audio + List.filled(frames * heap.frame_size, u8(0)), step)
+  check_block(heap, longer, offset, audio + List.filled(frames * heap.frame_size, u8(0)), step)
   longer
 }
 

@@ -1,6 +1,7 @@
 // Makes room among a million blocks of one frame, which lie at the even offsets, and checks every
 // block afterward.
 import splice { AudioHeap, Block }
+import ./checks { check_block, check_place, check_time }
 
 const count = 1_000_000
 const frame_size = 4
@@ -11,11 +12,6 @@ fn scatter(edit heap: AudioHeap) -> List<Block> {
   blocks = List.filled_by(count, _ => heap.allocate(2)).map(block => heap.trim_end(block, 1))
   for i, block in blocks { heap.audio(block).store_le32(0, u32(i)) }
   blocks
-}
-
-fn check(heap: AudioHeap, block: Block, number: Int, offset: Int) {
-  if block.offset != offset or block.frames != 1 { panic("block {number} is in the wrong place") }
-  if heap.audio(block).load_le32(0) != u32(number) { panic("block {number} has changed") }
 }
 
 fn main() {
@@ -29,16 +25,14 @@ fn main() {
   for i, block in blocks {
     if moves.get(i - 1) is some(move) {
       if move.original != block or heap.is_live(block) { panic("move {i} is of the wrong block") }
-      check(heap, move.replacement, i, i)
+      check_block(heap, move.replacement, i, u32(i).le_bytes(), "block {i}")
     } else {
-      check(heap, block, i, 2 * i)
+      check_block(heap, block, 2 * i, u32(i).le_bytes(), "block {i}")
     }
   }
 
-  filler = heap.allocate(500_000)
-  if filler.offset != 500_000 { panic("the room is at {filler.offset}") }
+  check_place(heap.allocate(500_000), 500_000, 500_000, "the room")
 
-  elapsed = Clock.monotonic() - started
-  if elapsed > time_limit { panic("it took {elapsed}") }
+  elapsed = check_time(started, time_limit, "making room")
   Console.print("made room in {elapsed}")
 }

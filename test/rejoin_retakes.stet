@@ -1,6 +1,7 @@
 // Puts 500,000 retakes of one frame into the hollows between as many kept pieces, in one call, and
 // checks every frame afterward.
 import splice { AudioHeap, Block }
+import ./checks { check_audio, check_place, check_time }
 
 const count = 500_000
 const frame_size = 4
@@ -25,17 +26,11 @@ fn main() {
     started = Clock.monotonic()
     var heap = AudioHeap.new(3 * count, frame_size, 2 * count)
     joined = heap.consolidate(record_pieces(edit heap, pins_kept))
-    if joined.offset != 0 or joined.frames != 2 * count {
-      panic("it's {joined.offset}+{joined.frames}")
-    }
-
+    check_place(joined, 0, 2 * count, "the take")
     if heap.is_pinned(joined) != pins_kept { panic("its pin is wrong") }
-    for i in 0..joined.frames {
-      if heap.audio(joined).load_le32(i * frame_size) != u32(i) { panic("frame {i} is wrong") }
-    }
+    for i in 0..joined.frames { check_audio(heap, joined, i, u32(i).le_bytes(), "the take") }
 
-    elapsed = Clock.monotonic() - started
-    if elapsed > time_limit { panic("it took {elapsed}") }
+    elapsed = check_time(started, time_limit, "rejoining")
     Console.print("made and rejoined a million pieces in {elapsed}")
   }
 }
